@@ -22,8 +22,11 @@ pub type Spacing = even | together
 pub data Schedule { start: Length, end: Length, count: Int, period: Length, spacing: Spacing }
   where start <= end, count >= 0, period >= 1
 
-// The serial numbers from `first` until just before `end`.
-pub data Serials { first: Serial, end: Serial }
+// Some of a schedule's particles, from the serial number `first` until just before `end`.
+pub type Serials { schedule: Schedule, pub readonly first: Serial, pub readonly end: Serial }
+  claim every serial: Serial {
+    if serial < @end { @schedule.due(serial) < @schedule.end }
+  }
 
 // Says when a particle is due. It's born then, unless the schedule has ended.
 pub spec fn Schedule.due(self, serial: Int) -> Int {
@@ -51,21 +54,22 @@ fn Schedule.born_before(self, time: Micros) -> Serial {
 
 // Finds the particles that are born from `from` until just before `to`.
 pub fn Schedule.born_in(self, from: Micros, to: Micros) -> Serials {
+  claim result.schedule == self
   claim every serial: Serial {
     (result.first <= serial < result.end) == (from <= @due(serial) < min(to, @end))
   }
 
-  Serials { first: @born_before(from), end: @born_before(max(from, to)) }
+  Serials { schedule: self, first: @born_before(from), end: @born_before(max(from, to)) }
 }
 
-// The serial number must be one that `born_in` found.
-pub fn Schedule.birth_time(self, serial: Serial) -> Length {
-  proved require @due(serial) < @end
-  claim result == @due(serial)
+pub fn Serials.birth_time(self, serial: Serial) -> Length {
+  require @first <= serial < @end
+  claim result == @schedule.due(serial)
 
-  @start + Int(match @spacing {
-    :even => serial * i128(@period) / i128(@count)
-    :together => serial / i128(@count) * i128(@period)
+  Schedule { start, count, period, spacing, .. } = @schedule
+  start + Int(match spacing {
+    :even => serial * i128(period) / i128(count)
+    :together => serial / i128(count) * i128(period)
   })
 }
 

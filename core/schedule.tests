@@ -1,7 +1,7 @@
 fn Schedule.times_in(self, from: Micros, to: Micros) -> List<Int> {
   born = @born_in(from, to)
   var times = List<Int>()
-  for serial in born.first..born.end { times.push(@birth_time(serial)) }
+  for serial in born.first..born.end { times.push(born.birth_time(serial)) }
   times
 }
 
@@ -27,5 +27,5 @@ test "the fastest rate can be counted to the end of time" {
   rate = Schedule { start: 0, end: endless, count: Int.max_value(), period: 1, spacing: :even }
   born = rate.born_in(1 << 60, (1 << 60) + 1)
   expect born.end - born.first == i128(Int.max_value())
-  expect rate.birth_time(born.end - 1) == 1 << 60
+  expect born.birth_time(born.end - 1) == 1 << 60
 }

@@ -1,0 +1,32 @@
+import bursts { Burst, Effect, Emitter, Rate, between, exactly }
+
+fn plain() -> Emitter<Int> { Emitter { looks: [0], life: exactly(1s) } }
+
+fn complaint(emitter: Emitter<Int>) -> Text {
+  _ = Effect.new([plain(), emitter]) catch e { return "{e}".trim_prefix("emitters[1].") }
+  "accepted"
+}
+
+fn about_rate(rate: Rate) -> Text { complaint(Emitter { ..plain(), rates: [rate] }) }
+
+fn about_burst(burst: Burst) -> Text { complaint(Emitter { ..plain(), bursts: [burst] }) }
+
+expect complaint(Emitter { ..plain(), looks: [] }) == "looks is empty"
+expect complaint(Emitter { ..plain(), life: between(-1us, 1s) }) == "life is negative"
+expect complaint(Emitter { ..plain(), life: between(2s, 1s) }) == "life ends before it starts"
+expect complaint(Emitter { ..plain(), life: exactly(0s) }) == "accepted"
+
+expect about_rate(Rate { count: -1 }) == "rates[0].count is negative"
+expect about_rate(Rate { count: 1, per: 0s }) == "rates[0].per isn't above zero"
+expect about_rate(Rate { count: 1, from: -1us }) == "rates[0].from is negative"
+expect about_rate(Rate { count: 1, from: 2s, until: 1s }) == "rates[0] ends before it starts"
+expect about_rate(Rate { count: 0, from: 1s, until: 1s }) == "accepted"
+
+expect about_burst(Burst { count: -1 }) == "bursts[0].count is negative"
+expect about_burst(Burst { count: 1, at: -1us }) == "bursts[0].at is negative"
+expect about_burst(Burst { count: 1, at: 2s, until: 1s }) == "bursts[0] ends before it starts"
+
+expect about_burst(Burst { count: 1, repeat_every: 0s })
+  == "bursts[0].repeat_every isn't above zero"
+
+expect about_burst(Burst { count: 0 }) == "accepted"
