@@ -22,6 +22,12 @@ pub data Particle<Look: Owned> {
   life: Duration,
 }
 
+pub data TooManyToCount {}
+
+pub TooManyToCount is Shown {
+  fn text(self) -> Text { "there are more births than an Int can count" }
+}
+
 // Checks the emitters, and fails with the first mistake that it finds.
 pub fn Effect.new(take emitters: List<Emitter<Look>>) -> Effect<Look> fails Invalid {
   var layers = List<Layer<Look>>()
@@ -49,6 +55,35 @@ pub fn Effect.particles_at(self, seed: Int, time: Duration) -> List<Particle<Loo
 
   alive.sort_by(birth => birth.id)
   alive.map(birth => @particle(birth, now - birth.time))
+}
+
+// Returns the particles that are born from `from` until just before `to`, each as it is at birth.
+// They're in order of birth, so the lists for adjoining spans join to make the list for both. A
+// span that runs backward has no births.
+pub fn Effect.births(self, seed: Int, from: Duration, to: Duration) -> List<Particle<Look>>
+    uses nothing {
+  var births = List<Birth>()
+  for index, layer in @layers {
+    @each_run(seed, index, Span { from: from.micros(), to: to.micros() }, run => {
+      for serial in run.serials.first..run.serials.end { births.push(layer.birth(run, serial)) }
+    })
+  }
+
+  births.sort_by(birth => (birth.time, birth.id))
+  births.map(birth => @particle(birth, age: 0))
+}
+
+// Says how many particles `births` would return, without making them.
+pub fn Effect.count_births(self, seed: Int, from: Duration, to: Duration) -> Int
+    fails TooManyToCount uses nothing {
+  var total = 0
+  for index in 0..@layers.size {
+    @each_run(seed, index, Span { from: from.micros(), to: to.micros() }, run => {
+      total = Int.of(i128(total) + run.serials.end - run.serials.first) else fail TooManyToCount {}
+    })
+  }
+
+  total
 }
 
 // Returns a number that's at least 0 and less than 1, for a choice of your own such as a tint. It's

@@ -55,7 +55,8 @@ fn Layer.births_alive_at(self, now: Int) -> Span {
 }
 
 // Visits all of one layer's births in a span, a run at a time.
-fn Effect.each_run(self, seed: Int, layer: Size, span: Span, visit: fn(Run)) {
+fn Effect.each_run<Look: Owned, E>(self, seed: Int, layer: Size, span: Span, visit: fn(Run) fails E)
+    fails E {
   seed_key = dice.branch(u64.wrap(seed), 0)
   for source in @layers[layer].sources {
     serials = source.schedule.born_in(span.from, span.to)
