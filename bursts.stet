@@ -5,9 +5,11 @@
 
 pub module
 
-part emitter, checking, search
+part emitter, checking, search, flight
 
+import vectors { Vec2, vec2 }
 import ./core/dice
+import ./core/motion { Body }
 import ./core/schedule { Length, Micros, Schedule, Serials, endless }
 
 pub type Effect<Look: Owned> { layers: List<Layer<Look>> }
@@ -20,6 +22,9 @@ pub data Particle<Look: Owned> {
   born: Duration,
   age: Duration,
   life: Duration,
+  position: Vec2<F64>,
+  // This is per second.
+  velocity: Vec2<F64>,
 }
 
 pub data TooManyToCount {}
@@ -94,11 +99,14 @@ pub fn Particle.random(self, channel: Int = 0) -> F64 {
 
 fn Effect.particle(self, birth: Birth, age: Int) -> Particle<Look> {
   emitter = @layers[birth.layer].emitter
+  body = emitter.body_at(birth.id, age)
   Particle {
     id: birth.id,
     look: emitter.looks[dice.between(dice.roll(birth.id, :look), 0, emitter.looks.size - 1)],
     born: birth.time * 1us,
     age: age * 1us,
     life: birth.life * 1us,
+    position: body.position,
+    velocity: body.velocity,
   }
 }

@@ -1,6 +1,10 @@
 // Finds the mistakes in a description, so that no later call has to fail because of one.
 part of bursts
 
+// No number in a description may be further from 0. Even over the longest Duration, such numbers
+// can't make a position overflow.
+const largest_number = 1e100
+
 // `field` says where the mistake is, as in "emitters[0].rates[1].per".
 pub data Invalid { field: Text, reason: Reason }
 
@@ -9,6 +13,7 @@ pub table Reason | explanation: Str {
   negative       | "is negative"
   not_positive   | "isn't above zero"
   out_of_order   | "ends before it starts"
+  out_of_range   | "isn't a number from -1e100 to 1e100"
 }
 
 pub Invalid is Shown {
@@ -22,6 +27,14 @@ fn check_emitter<Look: Owned>(emitter: Emitter<Look>, path: Str) fails Invalid {
 
   for index, rate in emitter.rates { check_rate(rate, "{path}.rates[{index}]") }
   for index, burst in emitter.bursts { check_burst(burst, "{path}.bursts[{index}]") }
+
+  check_vector(emitter.position, "{path}.position")
+  check_shape(emitter.shape, "{path}.shape")
+  check_range(emitter.direction, "{path}.direction")
+  check_range(emitter.speed, "{path}.speed")
+  check_vector(emitter.gravity, "{path}.gravity")
+  check_range(emitter.drag, "{path}.drag")
+  if emitter.drag.low < 0.0 { refuse("{path}.drag", :negative) }
 }
 
 fn check_rate(rate: Rate, path: Str) fails Invalid {
@@ -38,6 +51,29 @@ fn check_burst(burst: Burst, path: Str) fails Invalid {
   if burst.repeat_every is some(period) and period <= 0s {
     refuse("{path}.repeat_every", :not_positive)
   }
+}
+
+fn check_shape(shape: Shape, path: Str) fails Invalid {
+  match shape {
+    :point => {}
+    :line(extent) | :rectangle(extent) => check_vector(extent, path)
+    :ring(radius) | :disc(radius) => check_number(radius, path)
+  }
+}
+
+fn check_range(range: Range<F64>, path: Str) fails Invalid {
+  check_number(range.low, path)
+  check_number(range.high, path)
+  if range.high < range.low { refuse(path, :out_of_order) }
+}
+
+fn check_vector(vector: Vec2<F64>, path: Str) fails Invalid {
+  check_number(vector.x, path)
+  check_number(vector.y, path)
+}
+
+fn check_number(number: F64, path: Str) fails Invalid {
+  if number.is_nan() or number.abs() > largest_number { refuse(path, :out_of_range) }
 }
 
 fn refuse(field: Str, reason: Reason) fails Invalid { fail Invalid { field, reason } }

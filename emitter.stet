@@ -2,13 +2,34 @@
 part of bursts
 
 // Says when particles are born, and what becomes of them. A Look is any data of your own.
+//
+// Distances are in any unit that you like. Angles are in degrees, from the x axis toward the y
+// axis.
 pub data Emitter<Look: Owned> {
   // Each particle gets one of these, at random.
   looks: List<Look>,
   life: Range<Duration>,
   rates: List<Rate> = [],
   bursts: List<Burst> = [],
+
+  position: Vec2<F64> = vec2(0.0, 0.0),
+  shape: Shape = :point,
+  aim: Aim = :fixed,
+  direction: Range<F64> = between(0.0, 360.0),
+  // This is the distance per second, at birth.
+  speed: Range<F64> = exactly(0.0),
+  // This is added to the velocity each second.
+  gravity: Vec2<F64> = vec2(0.0, 0.0),
+  // With no gravity, the speed falls to 1/e of what it was in every 1/drag seconds.
+  drag: Range<F64> = exactly(0.0),
 }
+
+// Where particles are born. A line starts at the emitter's position and ends at the given offset
+// from it. The others are centered there, and have a width and height, or a radius.
+pub type Shape = point | line(Vec2<F64>) | rectangle(Vec2<F64>) | ring(F64) | disc(F64)
+
+// What a `direction` of 0 means: along the x axis, or straight away from the emitter's position.
+pub type Aim = fixed | outward
 
 // A steady stream of `count` particles in each `per`. The first is born at `from`, and none at or
 // after `until`.

@@ -1,4 +1,5 @@
 import bursts { Burst, Effect, Emitter, Rate, between, exactly }
+import vectors { vec2 }
 
 fn plain() -> Emitter<Int> { Emitter { looks: [0], life: exactly(1s) } }
 
@@ -30,3 +31,21 @@ expect about_burst(Burst { count: 1, repeat_every: 0s })
   == "bursts[0].repeat_every isn't above zero"
 
 expect about_burst(Burst { count: 0 }) == "accepted"
+
+expect complaint(Emitter { ..plain(), drag: between(-1.0, 1.0) }) == "drag is negative"
+expect complaint(Emitter { ..plain(), speed: between(2.0, 1.0) }) == "speed ends before it starts"
+
+test "a number that could spoil a position is refused" {
+  bad = each(F64.nan(), F64.infinity(), -1.1e100)
+  (field, emitter) = each(
+    ("position", Emitter { ..plain(), position: vec2(bad, 0.0) }),
+    ("gravity", Emitter { ..plain(), gravity: vec2(0.0, bad) }),
+    ("shape", Emitter { ..plain(), shape: :disc(bad) }),
+    ("shape", Emitter { ..plain(), shape: :line(vec2(bad, 0.0)) }),
+    ("direction", Emitter { ..plain(), direction: between(0.0, bad) }),
+    ("speed", Emitter { ..plain(), speed: between(bad, 0.0) }),
+    ("drag", Emitter { ..plain(), drag: exactly(bad) }),
+  )
+
+  expect complaint(emitter) == "{field} isn't a number from -1e100 to 1e100"
+}

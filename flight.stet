@@ -1,0 +1,41 @@
+// Where a particle starts, and where it goes. All of its choices are looked up by its id.
+part of bursts
+
+// Returns a particle's position and velocity at an age in microseconds.
+fn Emitter.body_at(self, id: u64, age: Int) -> Body {
+  @launch(id).after((age * 1us).float_seconds(), @gravity, pick(@drag, id, :drag))
+}
+
+fn Emitter.launch(self, id: u64) -> Body {
+  offset = @shape.place(id)
+  direction = unit_vector(pick(@direction, id, :direction))
+  heading = match @aim {
+    :fixed => direction
+    :outward => direction.rotate(offset.normalize() else vec2(1.0, 0.0))
+  }
+
+  Body { position: @position + offset, velocity: heading.scale(pick(@speed, id, :speed)) }
+}
+
+// Picks a point on the shape, with every part of it equally likely.
+fn Shape.place(self, id: u64) -> Vec2<F64> {
+  u = dice.fraction(dice.roll(id, :shape_u))
+  v = dice.fraction(dice.roll(id, :shape_v))
+  match self {
+    :point => Vec2.zero()
+    :line(end) => end.scale(u)
+    :rectangle(size) => size.times(vec2(u - 0.5, v - 0.5))
+    :ring(radius) => unit_vector(360.0 * u).scale(radius)
+    // Without the square root, particles would crowd the middle.
+    :disc(radius) => unit_vector(360.0 * u).scale(radius * v.sqrt())
+  }
+}
+
+fn unit_vector(degrees: F64) -> Vec2<F64> {
+  radians = degrees.to_radians()
+  vec2(radians.cos_full_range(), radians.sin_full_range())
+}
+
+fn pick(range: Range<F64>, id: u64, choice: dice.Choice) -> F64 {
+  range.low + (range.high - range.low) * dice.fraction(dice.roll(id, choice))
+}

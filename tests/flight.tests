@@ -1,0 +1,100 @@
+import bursts { Burst, Effect, Emitter, between, exactly }
+import vectors { Vec2, vec2 }
+
+fn cloud() -> Emitter<Int> {
+  Emitter { looks: [0], life: exactly(1h), bursts: [Burst { count: 2000 }] }
+}
+
+fn positions(emitter: Emitter<Int>, time: Duration) -> List<Vec2<F64>> {
+  Effect.new([emitter]).particles_at(1, time).map(particle => particle.position)
+}
+
+fn is_about_half(points: [Vec2<F64>], is_counted: fn(Vec2<F64>) -> Bool) -> Bool {
+  points.size == 2000 and 920 < points.count(is_counted) < 1080
+}
+
+test "a particle is thrown from its emitter, and falls from its own birth on" {
+  ball = Emitter {
+    ..cloud(),
+    bursts: [Burst { count: 1, at: 5s }],
+    position: vec2(10.0, 20.0),
+    direction: exactly(-90.0),
+    speed: exactly(30.0),
+    gravity: vec2(0.0, 10.0),
+  }
+
+  effect = Effect.new([ball])
+  top = effect.particles_at(1, 8s)[0]
+  expect (top.position - vec2(10.0, -25.0)).length() < 1e-9 and top.velocity.length() < 1e-9
+}
+
+test "drag brings a particle to rest at speed / drag" {
+  points = positions(Emitter { ..cloud(), speed: exactly(60.0), drag: between(2.0, 4.0) }, 1m)
+  expect points.all(point => 15.0 - 1e-9 < point.length() < 30.0 + 1e-9)
+  expect is_about_half(points, point => point.length() < 20.0)
+  expect is_about_half(points, point => point.y < 0.0)
+}
+
+test "directions and speeds fill their ranges" {
+  fan = Emitter { ..cloud(), direction: between(0.0, 90.0), speed: between(1.0, 3.0) }
+  points = positions(fan, 1s)
+  expect points.all(point => point.x >= 0.0 and point.y >= 0.0 and 1.0 <= point.length() <= 3.0)
+  expect is_about_half(points, point => (point.x < point.y) == (point.length() < 2.0))
+}
+
+test "a line is covered evenly" {
+  points = positions(Emitter { ..cloud(), shape: :line(vec2(8.0, -4.0)) }, 0s)
+  expect points.all(point => 0.0 <= point.x <= 8.0 and point.y == -point.x / 2.0)
+  expect is_about_half(points, point => point.x < 4.0)
+}
+
+test "a rectangle is covered evenly" {
+  points = positions(Emitter { ..cloud(), shape: :rectangle(vec2(8.0, 2.0)) }, 0s)
+  expect points.all(point => point.x.abs() <= 4.0 and point.y.abs() <= 1.0)
+  expect is_about_half(points, point => point.x * point.y < 0.0)
+  expect is_about_half(points, point => point.x.abs() < 2.0)
+}
+
+test "a disc is covered evenly" {
+  points = positions(Emitter { ..cloud(), shape: :disc(2.0) }, 0s)
+  expect points.all(point => point.length() <= 2.0)
+  expect is_about_half(points, point => point.length_squared() < 2.0)
+  expect is_about_half(points, point => point.y < 0.0)
+}
+
+test "a ring that's aimed outward grows" {
+  ring = Emitter {
+    ..cloud(),
+    position: vec2(100.0, 0.0),
+    shape: :ring(2.0),
+    aim: :outward,
+    direction: exactly(0.0),
+    speed: exactly(3.0),
+  }
+
+  points = positions(ring, 1s)
+  expect points.all(point => (point - ring.position).length().is_near(5.0, 1e-9))
+  expect is_about_half(points, point => point.y < 0.0)
+}
+
+test "the largest numbers stay finite for the longest time" {
+  longest = 1us * (1 << 60)
+  huge = vec2(1e100, -1e100)
+  emitter = Emitter<Int> {
+    looks: [0],
+    life: exactly(longest),
+    bursts: [Burst { count: 20 }],
+    position: huge,
+    shape: each(:point, :line(huge), :disc(1e100), :disc(1e-320)),
+    aim: :outward,
+    direction: between(-1e100, 1e100),
+    speed: between(-1e100, 1e100),
+    gravity: huge,
+    drag: exactly(each(0.0, 5e-324, 1e100)),
+  }
+
+  effect = Effect.new([emitter])
+  particles = effect.particles_at(1, each(0s, 1us, longest - 1us))
+  expect particles.size == 20
+  expect particles.all(particle => particle.position.is_finite() and particle.velocity.is_finite())
+}
