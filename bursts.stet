@@ -5,7 +5,7 @@
 
 pub module
 
-part emitter, checking, search, flight
+part emitter, curve, checking, search, flight
 
 import vectors { Vec2, vec2 }
 import ./core/dice
@@ -22,9 +22,15 @@ pub data Particle<Look: Owned> {
   born: Duration,
   age: Duration,
   life: Duration,
+  // This is age / life, from 0 to 1.
+  progress: F64,
   position: Vec2<F64>,
   // This is per second.
   velocity: Vec2<F64>,
+  // This is in degrees, and isn't wrapped to one turn.
+  rotation: F64,
+  size: F64,
+  opacity: F64,
 }
 
 pub data TooManyToCount {}
@@ -100,13 +106,18 @@ pub fn Particle.random(self, channel: Int = 0) -> F64 {
 fn Effect.particle(self, birth: Birth, age: Int) -> Particle<Look> {
   emitter = @layers[birth.layer].emitter
   body = emitter.body_at(birth.id, age)
+  progress = if birth.life == 0 { 0.0 } else { F64(age) / F64(birth.life) }
   Particle {
     id: birth.id,
     look: emitter.looks[dice.between(dice.roll(birth.id, :look), 0, emitter.looks.size - 1)],
     born: birth.time * 1us,
     age: age * 1us,
     life: birth.life * 1us,
+    progress,
     position: body.position,
     velocity: body.velocity,
+    rotation: emitter.rotation_at(birth.id, age),
+    size: emitter.size.at(progress) * pick(emitter.scale, birth.id, :scale),
+    opacity: emitter.opacity.at(progress),
   }
 }

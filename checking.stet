@@ -14,6 +14,8 @@ pub table Reason | explanation: Str {
   not_positive   | "isn't above zero"
   out_of_order   | "ends before it starts"
   out_of_range   | "isn't a number from -1e100 to 1e100"
+  outside_life   | "has a progress that isn't from 0 to 1"
+  unsorted       | "has its keys out of order"
 }
 
 pub Invalid is Shown {
@@ -35,6 +37,12 @@ fn check_emitter<Look: Owned>(emitter: Emitter<Look>, path: Str) fails Invalid {
   check_vector(emitter.gravity, "{path}.gravity")
   check_range(emitter.drag, "{path}.drag")
   if emitter.drag.low < 0.0 { refuse("{path}.drag", :negative) }
+
+  check_range(emitter.rotation, "{path}.rotation")
+  check_range(emitter.spin, "{path}.spin")
+  check_curve(emitter.size, "{path}.size")
+  check_range(emitter.scale, "{path}.scale")
+  check_curve(emitter.opacity, "{path}.opacity")
 }
 
 fn check_rate(rate: Rate, path: Str) fails Invalid {
@@ -58,6 +66,18 @@ fn check_shape(shape: Shape, path: Str) fails Invalid {
     :point => {}
     :line(extent) | :rectangle(extent) => check_vector(extent, path)
     :ring(radius) | :disc(radius) => check_number(radius, path)
+  }
+}
+
+fn check_curve(curve: Curve, path: Str) fails Invalid {
+  if curve.keys.is_empty() { refuse(path, :empty) }
+
+  var previous = 0.0
+  for (progress, value) in curve.keys {
+    if not (0.0 <= progress <= 1.0) { refuse(path, :outside_life) }
+    if progress < previous { refuse(path, :unsorted) }
+    check_number(value, path)
+    previous = progress
   }
 }
 

@@ -22,6 +22,14 @@ pub data Emitter<Look: Owned> {
   gravity: Vec2<F64> = vec2(0.0, 0.0),
   // With no gravity, the speed falls to 1/e of what it was in every 1/drag seconds.
   drag: Range<F64> = exactly(0.0),
+
+  rotation: Range<F64> = exactly(0.0),
+  // This is in degrees per second. Drag doesn't slow it.
+  spin: Range<F64> = exactly(0.0),
+  size: Curve = Curve.level(1.0),
+  // A particle's size is multiplied by this for its whole life.
+  scale: Range<F64> = exactly(1.0),
+  opacity: Curve = Curve.level(1.0),
 }
 
 // Where particles are born. A line starts at the emitter's position and ends at the given offset

@@ -6,6 +6,10 @@ fn Emitter.body_at(self, id: u64, age: Int) -> Body {
   @launch(id).after((age * 1us).float_seconds(), @gravity, pick(@drag, id, :drag))
 }
 
+fn Emitter.rotation_at(self, id: u64, age: Int) -> F64 {
+  pick(@rotation, id, :rotation) + pick(@spin, id, :spin) * (age * 1us).float_seconds()
+}
+
 fn Emitter.launch(self, id: u64) -> Body {
   offset = @shape.place(id)
   direction = unit_vector(pick(@direction, id, :direction))

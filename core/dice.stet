@@ -4,7 +4,18 @@ import splitmix
 
 // Each choice about a particle has its own number. Add new ones at the end, since reordering these
 // would change every effect that anyone has made.
-pub type Choice = life | look | custom | shape_u | shape_v | direction | speed | drag
+pub type Choice =
+  | life
+  | look
+  | custom
+  | shape_u
+  | shape_v
+  | direction
+  | speed
+  | drag
+  | scale
+  | rotation
+  | spin
 
 // Returns the key's numbered child. No two children of one key are equal.
 pub fn branch(key: u64, number: u64) -> u64 {

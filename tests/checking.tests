@@ -1,4 +1,4 @@
-import bursts { Burst, Effect, Emitter, Rate, between, exactly }
+import bursts { Burst, Curve, Effect, Emitter, Rate, between, exactly }
 import vectors { vec2 }
 
 fn plain() -> Emitter<Int> { Emitter { looks: [0], life: exactly(1s) } }
@@ -45,7 +45,21 @@ test "a number that could spoil a position is refused" {
     ("direction", Emitter { ..plain(), direction: between(0.0, bad) }),
     ("speed", Emitter { ..plain(), speed: between(bad, 0.0) }),
     ("drag", Emitter { ..plain(), drag: exactly(bad) }),
+    ("rotation", Emitter { ..plain(), rotation: exactly(bad) }),
+    ("spin", Emitter { ..plain(), spin: exactly(bad) }),
+    ("scale", Emitter { ..plain(), scale: exactly(bad) }),
+    ("size", Emitter { ..plain(), size: Curve.level(bad) }),
+    ("opacity", Emitter { ..plain(), opacity: Curve.ramp(1.0, bad) }),
   )
 
   expect complaint(emitter) == "{field} isn't a number from -1e100 to 1e100"
 }
+
+fn about_keys(keys: List<(F64, F64)>) -> Text {
+  complaint(Emitter { ..plain(), size: Curve { keys } })
+}
+
+expect about_keys([]) == "size is empty"
+expect about_keys([(0.6, 1.0), (0.5, 1.0)]) == "size has its keys out of order"
+expect about_keys([(1.5, 1.0)]) == "size has a progress that isn't from 0 to 1"
+expect about_keys([(F64.nan(), 1.0)]) == "size has a progress that isn't from 0 to 1"
