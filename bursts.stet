@@ -5,12 +5,12 @@
 
 pub module
 
-part emitter, curve, checking, search, flight
+part emitter, curve, checking, layer, search, flight
 
 import vectors { Vec2, vec2 }
 import ./core/dice
 import ./core/motion { Body }
-import ./core/schedule { Length, Micros, Schedule, Serials, endless }
+import ./core/schedule { Length, Schedule, Serials, endless }
 
 pub type Effect<Look: Owned> { layers: List<Layer<Look>> }
 
@@ -18,6 +18,8 @@ pub type Effect<Look: Owned> { layers: List<Layer<Look>> }
 pub data Particle<Look: Owned> {
   // This is the same at every moment, for as long as the seed is.
   id: u64,
+  // This is the id of the particle whose death fired this one's emitter.
+  parent: u64?,
   look: read Look,
   born: Duration,
   age: Duration,
@@ -42,11 +44,7 @@ pub TooManyToCount is Shown {
 // Checks the emitters, and fails with the first mistake that it finds.
 pub fn Effect.new(take emitters: List<Emitter<Look>>) -> Effect<Look> fails Invalid {
   var layers = List<Layer<Look>>()
-  for index, emitter in take emitters {
-    check_emitter(emitter, "emitters[{index}]")
-    layers.push(Layer.new(emitter, index))
-  }
-
+  add_layers(edit layers, emitters, parent: none, path: "emitters")
   Effect { layers }
 }
 
@@ -56,7 +54,7 @@ pub fn Effect.particles_at(self, seed: Int, time: Duration) -> List<Particle<Loo
   now = time.micros()
   var alive = List<Birth>()
   for index, layer in @layers {
-    @each_run(seed, index, layer.births_alive_at(now), run => {
+    @each_run(seed, index, births_alive_at(now, layer.emitter.life), run => {
       for serial in run.serials.first..run.serials.end {
         birth = layer.birth(run, serial)
         if birth.is_alive_at(now) { alive.push(birth) }
@@ -75,7 +73,7 @@ pub fn Effect.births(self, seed: Int, from: Duration, to: Duration) -> List<Part
     uses nothing {
   var births = List<Birth>()
   for index, layer in @layers {
-    @each_run(seed, index, Span { from: from.micros(), to: to.micros() }, run => {
+    @each_run(seed, index, Span.new(from.micros(), to.micros()), run => {
       for serial in run.serials.first..run.serials.end { births.push(layer.birth(run, serial)) }
     })
   }
@@ -89,7 +87,7 @@ pub fn Effect.count_births(self, seed: Int, from: Duration, to: Duration) -> Int
     fails TooManyToCount uses nothing {
   var total = 0
   for index in 0..@layers.size {
-    @each_run(seed, index, Span { from: from.micros(), to: to.micros() }, run => {
+    @each_run(seed, index, Span.new(from.micros(), to.micros()), run => {
       total = Int.of(i128(total) + run.serials.end - run.serials.first) else fail TooManyToCount {}
     })
   }
@@ -105,10 +103,11 @@ pub fn Particle.random(self, channel: Int = 0) -> F64 {
 
 fn Effect.particle(self, birth: Birth, age: Int) -> Particle<Look> {
   emitter = @layers[birth.layer].emitter
-  body = emitter.body_at(birth.id, age)
+  body = emitter.body_at(birth, age)
   progress = if birth.life == 0 { 0.0 } else { F64(age) / F64(birth.life) }
   Particle {
     id: birth.id,
+    parent: birth.firing.parent,
     look: emitter.looks[dice.between(dice.roll(birth.id, :look), 0, emitter.looks.size - 1)],
     born: birth.time * 1us,
     age: age * 1us,

@@ -15,6 +15,7 @@ pub table Reason | explanation: Str {
   out_of_order   | "ends before it starts"
   out_of_range   | "isn't a number from -1e100 to 1e100"
   outside_life   | "has a progress that isn't from 0 to 1"
+  not_a_share    | "isn't from 0 to 1"
   unsorted       | "has its keys out of order"
 }
 
@@ -37,6 +38,9 @@ fn check_emitter<Look: Owned>(emitter: Emitter<Look>, path: Str) fails Invalid {
   check_vector(emitter.gravity, "{path}.gravity")
   check_range(emitter.drag, "{path}.drag")
   if emitter.drag.low < 0.0 { refuse("{path}.drag", :negative) }
+  if not (0.0 <= emitter.inherit_velocity <= 1.0) {
+    refuse("{path}.inherit_velocity", :not_a_share)
+  }
 
   check_range(emitter.rotation, "{path}.rotation")
   check_range(emitter.spin, "{path}.spin")

@@ -30,6 +30,13 @@ pub data Emitter<Look: Owned> {
   // A particle's size is multiplied by this for its whole life.
   scale: Range<F64> = exactly(1.0),
   opacity: Curve = Curve.level(1.0),
+
+  // These fire each time that one of this emitter's particles dies. Their times count from that
+  // death, and their positions from where it happened.
+  on_death: List<Emitter<Look>> = [],
+  // A child's particles start with this share, from 0 to 1, of the velocity that its parent died
+  // with.
+  inherit_velocity: F64 = 0.0,
 }
 
 // Where particles are born. A line starts at the emitter's position and ends at the given offset

@@ -2,15 +2,16 @@
 part of bursts
 
 // Returns a particle's position and velocity at an age in microseconds.
-fn Emitter.body_at(self, id: u64, age: Int) -> Body {
-  @launch(id).after((age * 1us).float_seconds(), @gravity, pick(@drag, id, :drag))
+fn Emitter.body_at(self, birth: Birth, age: Int) -> Body {
+  drag = pick(@drag, birth.id, :drag)
+  @launch(birth.id, birth.firing.body).after((age * 1us).float_seconds(), @gravity, drag)
 }
 
 fn Emitter.rotation_at(self, id: u64, age: Int) -> F64 {
   pick(@rotation, id, :rotation) + pick(@spin, id, :spin) * (age * 1us).float_seconds()
 }
 
-fn Emitter.launch(self, id: u64) -> Body {
+fn Emitter.launch(self, id: u64, parent: Body) -> Body {
   offset = @shape.place(id)
   direction = unit_vector(pick(@direction, id, :direction))
   heading = match @aim {
@@ -18,7 +19,10 @@ fn Emitter.launch(self, id: u64) -> Body {
     :outward => direction.rotate(offset.normalize() else vec2(1.0, 0.0))
   }
 
-  Body { position: @position + offset, velocity: heading.scale(pick(@speed, id, :speed)) }
+  Body {
+    position: parent.position + @position + offset,
+    velocity: parent.velocity.scale(@inherit_velocity) + heading.scale(pick(@speed, id, :speed)),
+  }
 }
 
 // Picks a point on the shape, with every part of it equally likely.

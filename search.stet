@@ -1,66 +1,107 @@
 // Finds the particles that are born in a span of time, without looking at the rest. Times here are
-// in microseconds.
+// in microseconds since the effect began.
 part of bursts
 
-// An emitter that has been checked.
-type Layer<Look: Owned> { emitter: Emitter<Look>, sources: List<Source> }
-
-// One of an emitter's rates or bursts. Its key sets its particles' ids apart from the others'.
-type Source { key: u64, schedule: Schedule }
-
 // The time from `from` until just before `to`.
-type Span { from: Micros, to: Micros }
+type Span { from: Length, to: Length }
 
-// Some particles that one source makes in a row.
-type Run { layer: Size, key: u64, serials: Serials }
+// Nothing is born before 0, so that part of a span is left out.
+fn Span.new(from: Int, to: Int) -> Span { Span { from: max(from, 0), to: max(to, 0) } }
 
-type Birth { id: u64, layer: Size, time: Length, life: Length }
+fn Span.is_empty(self) -> Bool { @to <= @from }
 
-// `place` is the emitter's index in its list. Keys depend on nothing else, so that editing one
-// emitter, or adding a rate or a burst, doesn't reshuffle the other particles.
-fn Layer.new(take emitter: Emitter<Look>, place: Size) -> Layer<Look> {
-  rates_key = dice.branch(u64(place), 0)
-  bursts_key = dice.branch(u64(place), 1)
-  var sources = List<Source>()
-  for index, rate in emitter.rates {
-    sources.push(Source { key: dice.branch(rates_key, u64(index)), schedule: rate.schedule() })
-  }
+// What set an emitter off: its parent's death, or else the start of the effect.
+type Firing { key: u64, parent: u64?, time: Length, body: Body }
 
-  for index, burst in emitter.bursts {
-    sources.push(Source { key: dice.branch(bursts_key, u64(index)), schedule: burst.schedule() })
-  }
+// Some particles that one source makes in a row, after one firing.
+type Run { layer: Size, firing: Firing, key: u64, serials: Serials }
 
-  Layer { emitter, sources }
-}
+type Birth { id: u64, layer: Size, firing: Firing, time: Length, life: Length }
 
-fn Rate.schedule(self) -> Schedule {
-  end = @until?.micros() else endless
-  Schedule { start: @from.micros(), end, count: @count, period: @per.micros(), spacing: :even }
-}
-
-fn Burst.schedule(self) -> Schedule {
-  start = @at.micros()
-  until = @until?.micros() else endless
-  (period, end) = match @repeat_every {
-    some(interval) => (interval.micros(), until)
-    none => (1, min(start + 1, until))
-  }
-
-  Schedule { start, end, count: @count, period, spacing: :together }
-}
+fn Birth.is_alive_at(self, now: Int) -> Bool { @time <= now < @time + @life }
 
 // Returns the span in which a particle must have been born, to be alive now.
-fn Layer.births_alive_at(self, now: Int) -> Span {
-  Span { from: now + 1 - @emitter.life.high.micros(), to: now + 1 }
+fn births_alive_at(now: Int, life: Range<Duration>) -> Span {
+  claim every birth: Birth {
+    if birth.life <= life.high.micros() and birth.is_alive_at(now) {
+      result.from <= birth.time < result.to
+    }
+  }
+
+  Span.new(now + 1 - life.high.micros(), now + 1)
 }
+
+// Returns the span in which a parent must have been born, to have a child that's born in `span`.
+// `life` is the parent's, and `active` is the child layer's.
+fn births_of_parents(span: Span, life: Range<Duration>, active: Span) -> Span {
+  claim every parent: Birth {
+    every delay in active.from..active.to {
+      if life.low.micros() <= parent.life <= life.high.micros()
+          and span.from <= parent.time + parent.life + delay < span.to {
+        result.from <= parent.time < result.to
+      }
+    }
+  }
+
+  Span.new(
+    span.from - life.high.micros() - (active.to - 1),
+    span.to - life.low.micros() - active.from,
+  )
+}
+
+// A layer, and the span in which its births matter.
+type Generation { layer: Size, span: Span }
 
 // Visits all of one layer's births in a span, a run at a time.
 fn Effect.each_run<Look: Owned, E>(self, seed: Int, layer: Size, span: Span, visit: fn(Run) fails E)
     fails E {
-  seed_key = dice.branch(u64.wrap(seed), 0)
-  for source in @layers[layer].sources {
-    serials = source.schedule.born_in(span.from, span.to)
-    visit(Run { layer, key: dice.branch(seed_key, source.key), serials })
+  lineage = @lineage(layer, span) else return
+  at_rest = Body { position: Vec2.zero(), velocity: Vec2.zero() }
+  start = Firing { key: dice.branch(u64.wrap(seed), 0), parent: none, time: 0, body: at_rest }
+  @descend(lineage, start, visit)
+}
+
+// Works back from a layer's births to those of its ancestors that could have led to them, and lists
+// the oldest generation first. Returns none if it finds that there can't be any.
+fn Effect.lineage(self, layer: Size, span: Span) -> List<Generation>? {
+  var lineage = List<Generation>(), child = Generation { layer, span }
+  loop {
+    decreases child.layer
+
+    active = @layers[child.layer].active
+    if child.span.is_empty() or active.is_empty() { return none }
+    lineage.push(child)
+    parent = @layers[child.layer].parent else break
+    life = @layers[parent].emitter.life
+    child = Generation { layer: parent, span: births_of_parents(child.span, life, active) }
+  }
+
+  lineage.reverse()
+  lineage
+}
+
+// Fires the first generation's emitter, and follows each death down to the last generation.
+fn Effect.descend<Look: Owned, E>(
+  self,
+  lineage: [Generation],
+  firing: Firing,
+  visit: fn(Run) fails E,
+) fails E {
+  claim terminates
+
+  Generation { layer: index, span } = lineage[0]
+  layer = @layers[index]
+  for source in layer.sources {
+    serials = source.schedule.born_in(span.from - firing.time, span.to - firing.time)
+    run = Run { layer: index, firing, key: dice.branch(firing.key, source.key), serials }
+    if lineage.size == 1 {
+      visit(run)
+    } else {
+      for serial in serials.first..serials.end {
+        // allow(deep-input): This goes only as deep as the caller has nested its emitters.
+        @descend(lineage[1..], layer.death(layer.birth(run, serial)), visit)
+      }
+    }
   }
 }
 
@@ -70,9 +111,17 @@ fn Layer.birth(self, run: Run, serial: i128) -> Birth {
   Birth {
     id,
     layer: run.layer,
-    time: run.serials.birth_time(serial),
+    firing: run.firing,
+    time: run.firing.time + run.serials.birth_time(serial),
     life: dice.between(dice.roll(id, :life), life.low.micros(), life.high.micros()),
   }
 }
 
-fn Birth.is_alive_at(self, now: Int) -> Bool { @time <= now < @time + @life }
+fn Layer.death(self, birth: Birth) -> Firing {
+  Firing {
+    key: dice.roll(birth.id, :children),
+    parent: birth.id,
+    time: birth.time + birth.life,
+    body: @emitter.body_at(birth, birth.life),
+  }
+}

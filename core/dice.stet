@@ -16,6 +16,7 @@ pub type Choice =
   | scale
   | rotation
   | spin
+  | children
 
 // Returns the key's numbered child. No two children of one key are equal.
 pub fn branch(key: u64, number: u64) -> u64 {

@@ -63,3 +63,12 @@ expect about_keys([]) == "size is empty"
 expect about_keys([(0.6, 1.0), (0.5, 1.0)]) == "size has its keys out of order"
 expect about_keys([(1.5, 1.0)]) == "size has a progress that isn't from 0 to 1"
 expect about_keys([(F64.nan(), 1.0)]) == "size has a progress that isn't from 0 to 1"
+
+expect complaint(Emitter { ..plain(), inherit_velocity: 1.5 })
+  == "inherit_velocity isn't from 0 to 1"
+
+test "a mistake in a grandchild is named by its path" {
+  child = Emitter { ..plain(), on_death: [plain(), Emitter { ..plain(), looks: [] }] }
+  expect complaint(Emitter { ..plain(), on_death: [child] })
+    == "on_death[0].on_death[1].looks is empty"
+}

@@ -1,0 +1,88 @@
+// The form in which an Effect keeps its emitters.
+part of bursts
+
+// An emitter that has been checked. Its children have been taken out to make layers of their own,
+// which name it as their `parent` by its index.
+type Layer<Look: Owned> {
+  emitter: Emitter<Look>,
+  parent: Size?,
+  sources: List<Source>,
+  // All of its births are in this span, counted from when it fires.
+  active: Span,
+}
+
+// One of an emitter's rates or bursts. Its key sets its particles' ids apart from the others'.
+type Source { key: u64, schedule: Schedule }
+
+// Checks some emitters and all their descendants, and adds a layer for each.
+fn add_layers<Look: Owned>(
+  edit layers: List<Layer<Look>>,
+  take emitters: List<Emitter<Look>>,
+  parent: Size?,
+  path: Str,
+) fails Invalid {
+  claim terminates
+
+  for place, each in take emitters {
+    var emitter = each
+    check_emitter(emitter, "{path}[{place}]")
+    children = replace(edit emitter.on_death, [])
+    sources = emitter.sources(place)
+    layers.push(Layer { emitter, parent, sources, active: active_span(sources) })
+
+    // allow(deep-input): This goes only as deep as the caller has nested its emitters.
+    add_layers(edit layers, children, layers.size - 1, "{path}[{place}].on_death")
+  }
+}
+
+// `place` is the emitter's index in its list. Keys depend on nothing else, so that editing one
+// emitter, or adding a rate or a burst, doesn't reshuffle the other particles.
+fn Emitter.sources(self, place: Size) -> List<Source> {
+  rates_key = dice.branch(u64(place), 0)
+  bursts_key = dice.branch(u64(place), 1)
+  var sources = List<Source>()
+  for index, rate in @rates {
+    sources.push(Source { key: dice.branch(rates_key, u64(index)), schedule: rate.schedule() })
+  }
+
+  for index, burst in @bursts {
+    sources.push(Source { key: dice.branch(bursts_key, u64(index)), schedule: burst.schedule() })
+  }
+
+  // One that makes nothing would only widen the search for parents.
+  sources.filter(
+    source => source.schedule.count > 0 and source.schedule.start < source.schedule.end
+  )
+}
+
+fn active_span(sources: [Source]) -> Span {
+  claim every source in sources {
+    result.from <= source.schedule.start and source.schedule.end <= result.to
+  }
+
+  var span = Span { from: endless, to: 0 }
+  for source in sources {
+    span = Span {
+      from: min(span.from, source.schedule.start),
+      to: max(span.to, source.schedule.end),
+    }
+  }
+
+  span
+}
+
+fn Rate.schedule(self) -> Schedule {
+  end = @until?.micros() else endless
+  Schedule { start: @from.micros(), end, count: @count, period: @per.micros(), spacing: :even }
+}
+
+fn Burst.schedule(self) -> Schedule {
+  start = @at.micros()
+  until = @until?.micros() else endless
+  (period, end) = match @repeat_every {
+    some(interval) => (interval.micros(), until)
+    none => (1, min(start + 1, until))
+  }
+
+  Schedule { start, end, count: @count, period, spacing: :together }
+}

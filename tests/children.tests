@@ -1,0 +1,96 @@
+import bursts { Burst, Effect, Emitter, Rate, between, exactly }
+import vectors { vec2 }
+
+fn sparks() -> Emitter<Text> {
+  Emitter { looks: ["spark"], life: exactly(1s), bursts: [Burst { count: 3 }] }
+}
+
+// Each of these dies after two seconds, at (20, 0), with a velocity of (10, 0).
+fn rocket(take child: Emitter<Text>) -> Emitter<Text> {
+  Emitter {
+    looks: ["rocket"],
+    life: exactly(2s),
+    bursts: [Burst { count: 1 }],
+    direction: exactly(0.0),
+    speed: exactly(10.0),
+    on_death: [child],
+  }
+}
+
+fn looks_at(effect: Effect<Text>, time: Duration) -> List<Text> {
+  effect.particles_at(1, time).map(particle => copy particle.look)
+}
+
+test "children take their parent's place at the moment of its death" {
+  effect = Effect.new([rocket(sparks())])
+  expect looks_at(effect, 2s - 1us) == ["rocket"]
+  expect looks_at(effect, each(2s, 3s - 1us)) == ["spark", "spark", "spark"]
+  expect looks_at(effect, 3s) == []
+
+  parent = effect.particles_at(1, 0s)[0]
+  expect parent.parent is none
+  for spark in effect.particles_at(1, 2500ms) {
+    expect spark.parent == parent.id and spark.position == vec2(20.0, 0.0)
+  }
+}
+
+test "a child's time, position and velocity count from the death" {
+  late = Emitter {
+    ..sparks(),
+    bursts: [Burst { count: 1, at: 5s }],
+    position: vec2(0.0, 7.0),
+    inherit_velocity: 0.5,
+  }
+
+  effect = Effect.new([rocket(late)])
+  [spark] = effect.particles_at(1, 7500ms) else panic("expected one spark")
+  expect spark.born == 7s and spark.position == vec2(22.5, 7.0) and spark.velocity == vec2(5.0, 0.0)
+}
+
+test "a child starts where its own parent was last seen, in every generation" (seed: Int) {
+  wanderer = Emitter {
+    ..sparks(),
+    life: between(1s, 2s),
+    speed: between(5.0, 10.0),
+    gravity: vec2(0.0, 3.0),
+    drag: between(0.0, 2.0),
+    inherit_velocity: 0.5,
+  }
+
+  effect =
+    Effect.new([Emitter { ..wanderer, on_death: [Emitter { ..wanderer, on_death: [wanderer] }] }])
+  births = effect.births(seed, 0s, 1m)
+  expect births.size == 3 + 9 + 27
+  for child in births.filter(birth => birth.parent is not none) {
+    before = effect.particles_at(seed, child.born - 1us)
+    parent = before.first_where(particle => particle.id == child.parent) else panic("no parent")
+    expect parent.born + parent.life == child.born
+    expect (parent.position - child.position).length() < 1e-4
+  }
+}
+
+test "a child emitter may run forever" {
+  fountain = Emitter { ..sparks(), bursts: [], rates: [Rate { count: 2 }] }
+  expect looks_at(Effect.new([rocket(fountain)]), 1000h) == ["spark", "spark"]
+}
+
+test "a late moment looks only at the parents that matter" {
+  delayed = Emitter {
+    ..sparks(),
+    bursts: [Burst { count: 3, at: 1000h }],
+    rates: [Rate { count: 0 }],
+  }
+
+  effect = Effect.new([Emitter { ..rocket(delayed), bursts: [], rates: [Rate { count: 1000 }] }])
+  expect effect.particles_at(1, 10_000 * 365 * 24h).size == 2000 + 3000
+}
+
+test "three hundred generations each last the longest time" {
+  longest = 1us * (1 << 60)
+  link = Emitter { ..sparks(), life: exactly(longest), bursts: [Burst { count: 1 }] }
+  var chain = link
+  for _ in 0..300 { chain = Emitter { ..link, on_death: [chain] } }
+  effect = Effect.new([chain])
+  expect effect.particles_at(1, longest).map(particle => particle.born) == [longest]
+  expect effect.count_births(1, -longest, longest) == 1
+}
