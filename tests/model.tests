@@ -1,0 +1,133 @@
+// Compares generated effects with a model that steps through every microsecond. The model can't
+// know which life a particle draws, so it takes that from the births, and checks its range.
+import bursts { Burst, Effect, Emitter, Particle, Rate, between }
+
+const horizon = 40
+
+type Tick = Int where 0 <= it <= 9
+type Count = Int where 0 <= it <= 3
+type Time = Int where -3 <= it < horizon
+
+type Stream { count: Count, period: Tick, start: Tick, length: Tick?, is_burst: Bool }
+
+// A plan is the child of an earlier one, or else is at the top.
+type Plan { parent: Count, shortest: Tick, extra_life: Tick, streams: (Stream, Stream?) }
+type Plans = (Plan, Plan, Plan?)
+
+fn listed<T: Owned + Copy>(first: List<T>, last: T?) -> List<T> {
+  if last is some(item) { first + [item] } else { first }
+}
+
+fn Plan.all_streams(self) -> List<Stream> { listed([@streams.0], @streams.1) }
+
+fn children_of(plans: [Plan], parent: Int?) -> List<Int> {
+  List.filled_by(plans.size, index => index).filter(index => {
+    if plans[index].parent < index { parent == plans[index].parent } else { parent is none }
+  })
+}
+
+// A particle's look is the index of its plan.
+fn emitter(plans: [Plan], index: Int) -> Emitter<Int> {
+  plan = plans[index]
+  var rates = List<Rate>(), bursts = List<Burst>()
+  for Stream { count, period, start, length, is_burst } in plan.all_streams() {
+    until = length.map(ticks => (start + ticks) * 1us)
+    if is_burst {
+      repeat_every = if period == 0 { none } else { some((period + 5) * 1us) }
+      bursts.push(Burst { count, at: start * 1us, repeat_every, until })
+    } else {
+      rates.push(Rate { count, per: (period + 1) * 2us, from: start * 1us, until })
+    }
+  }
+
+  Emitter {
+    looks: [index],
+    life: between(plan.shortest * 1us, (plan.shortest + plan.extra_life) * 1us),
+    rates,
+    bursts,
+    speed: between(1e5, 1e6),
+    on_death: children_of(plans, index).map(child => emitter(plans, child)),
+  }
+}
+
+fn effect_of(plans: [Plan]) -> Effect<Int> {
+  Effect.new(children_of(plans, none).map(index => emitter(plans, index)))
+}
+
+// Lists the times of a stream's births. A rate earns credit on each tick, and spends it on them.
+fn Stream.step_from(self, fired: Int) -> List<Int> {
+  var times = List<Int>(), credit = 0
+  for tick in 0..horizon - fired - @start {
+    if @length is some(length) and tick >= length { break }
+
+    now = fired + @start + tick
+    if not @is_burst {
+      credit += @count
+      while credit > 0 {
+        times.push(now)
+        credit -= (@period + 1) * 2
+      }
+    } else if tick == 0 or (@period > 0 and tick % (@period + 5) == 0) {
+      times.grow_by(@count, now)
+    }
+  }
+
+  times
+}
+
+// Lists the (plan, time) of each birth that a death should lead to directly.
+fn offspring(plans: [Plan], parent: Int?, fired: Int) -> List<(Int, Int)> {
+  var births = List<(Int, Int)>()
+  for child in children_of(plans, parent) {
+    for stream in plans[child].all_streams() {
+      births.append(stream.step_from(fired).map(time => (child, time)))
+    }
+  }
+
+  births.sorted()
+}
+
+test "the births are those that stepping through time gives" (seed: Int, drawn: Plans) {
+  plans = listed([drawn.0, drawn.1], drawn.2)
+  births = effect_of(plans).births(seed, 0s, horizon * 1us)
+  expect Set.of(births.map(birth => birth.id)).size == births.size
+
+  var by_parent = Map<u64?, List<(Int, Int)>>()
+  for birth in births {
+    by_parent.get_or_insert(birth.parent, []).push((birth.look, birth.born.micros()))
+  }
+
+  expect (by_parent.swap_remove(none) else []).sorted() == offspring(plans, none, 0)
+  for birth in births {
+    plan = plans[birth.look]
+    expect plan.shortest <= birth.life.micros() <= plan.shortest + plan.extra_life
+    expected = offspring(plans, birth.look, (birth.born + birth.life).micros())
+    expect (by_parent.swap_remove(birth.id) else []).sorted() == expected
+  }
+
+  expect by_parent.is_empty()
+}
+
+test "births in adjoining spans add up" (seed: Int, drawn: Plans, cuts: [Time; 3]) {
+  effect = effect_of(listed([drawn.0, drawn.1], drawn.2))
+  [from, middle, to] = cuts.sorted().map(time => time * 1us) else panic("expected three cuts")
+
+  whole = effect.births(seed, from, to)
+  expect effect.births(seed, from, middle) + effect.births(seed, middle, to) == whole
+  expect effect.births(seed, 0s, horizon * 1us).filter(birth => from <= birth.born < to) == whole
+  expect effect.count_births(seed, from, to) == whole.size
+}
+
+fn identities(particles: [Particle<Int>]) -> List<(u64, Int, Duration, Duration)> {
+  particles
+    .map(particle => (particle.id, copy particle.look, particle.born, particle.life))
+    .sorted()
+}
+
+test "the living are those that were born and haven't died" (seed: Int, drawn: Plans, time: Time) {
+  effect = effect_of(listed([drawn.0, drawn.1], drawn.2))
+  now = time * 1us
+  births = effect.births(seed, 0s, horizon * 1us)
+  living = births.filter(birth => birth.born <= now < birth.born + birth.life)
+  expect identities(effect.particles_at(seed, now)) == identities(living)
+}
