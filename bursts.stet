@@ -11,8 +11,10 @@ import vectors { Vec2, vec2 }
 import ./core/dice
 import ./core/motion { Body }
 import ./core/schedule { Length, Schedule, Serials, endless }
+import ./core/shortlist { Entry, Shortlist }
 
-pub type Effect<Look: Owned> { layers: List<Layer<Look>> }
+// A tier has the indexes of the layers that share a priority. The highest priority comes first.
+pub type Effect<Look: Owned> { layers: List<Layer<Look>>, tiers: List<List<Size>> }
 
 // One particle at one moment. It borrows its look from the Effect.
 pub data Particle<Look: Owned> {
@@ -45,25 +47,35 @@ pub TooManyToCount is Shown {
 pub fn Effect.new(take emitters: List<Emitter<Look>>) -> Effect<Look> fails Invalid {
   var layers = List<Layer<Look>>()
   add_layers(edit layers, emitters, parent: none, path: "emitters")
-  Effect { layers }
+  Effect { layers, tiers: tiers_of(layers) }
 }
 
-// Returns the particles that are alive at a time. A particle is alive at the moment of its birth,
-// and not at the moment of its death.
-pub fn Effect.particles_at(self, seed: Int, time: Duration) -> List<Particle<Look>> uses nothing {
+// Returns the particles that are alive at a time, or at most `budget` of them. A particle is alive
+// at the moment of its birth, and not at the moment of its death.
+//
+// Higher priorities come first, and then lower ids, so two particles never swap places from one
+// moment to the next. A budget keeps the start of that list.
+pub fn Effect.particles_at(
+  self,
+  seed: Int,
+  time: Duration,
+  budget: Size? = none,
+) -> List<Particle<Look>> uses nothing {
+  claim if budget is some(limit) { result.size <= limit }
+
   now = time.micros()
-  var alive = List<Birth>()
-  for index, layer in @layers {
-    @each_run(seed, index, births_alive_at(now, layer.emitter.life), run => {
-      for serial in run.serials.first..run.serials.end {
-        birth = layer.birth(run, serial)
-        if birth.is_alive_at(now) { alive.push(birth) }
-      }
-    })
+  limit = budget else Size.largest()
+  var particles = List<Particle<Look>>()
+  for tier in @tiers {
+    invariant particles.size <= limit
+
+    if particles.size == limit { break }
+    for entry in @living(seed, tier, now, limit - particles.size) {
+      particles.push(@particle(entry.item, now - entry.item.time))
+    }
   }
 
-  alive.sort_by(birth => birth.id)
-  alive.map(birth => @particle(birth, now - birth.time))
+  particles
 }
 
 // Returns the particles that are born from `from` until just before `to`, each as it is at birth.

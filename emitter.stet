@@ -31,6 +31,9 @@ pub data Emitter<Look: Owned> {
   scale: Range<F64> = exactly(1.0),
   opacity: Curve = Curve.level(1.0),
 
+  // When a budget is short, particles of a higher priority are all kept before any of a lower one.
+  priority: Int = 0,
+
   // These fire each time that one of this emitter's particles dies. Their times count from that
   // death, and their positions from where it happened.
   on_death: List<Emitter<Look>> = [],

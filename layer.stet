@@ -35,6 +35,15 @@ fn add_layers<Look: Owned>(
   }
 }
 
+fn tiers_of<Look: Owned>(layers: [Layer<Look>]) -> List<List<Size>> {
+  var by_priority = Map<Int, List<Size>>()
+  for index, layer in layers {
+    by_priority.get_or_insert(layer.emitter.priority, []).push(index)
+  }
+
+  by_priority.entry_list().sorted_by(entry => entry.key).reversed().map(entry => copy entry.value)
+}
+
 // `place` is the emitter's index in its list. Keys depend on nothing else, so that editing one
 // emitter, or adding a rate or a burst, doesn't reshuffle the other particles.
 fn Emitter.sources(self, place: Size) -> List<Source> {

@@ -16,6 +16,8 @@ type Firing { key: u64, parent: u64?, time: Length, body: Body }
 // Some particles that one source makes in a row, after one firing.
 type Run { layer: Size, firing: Firing, key: u64, serials: Serials }
 
+fn Run.id(self, serial: i128) -> u64 { dice.branch(@key, u64.wrap(serial)) }
+
 type Birth { id: u64, layer: Size, firing: Firing, time: Length, life: Length }
 
 fn Birth.is_alive_at(self, now: Int) -> Bool { @time <= now < @time + @life }
@@ -48,6 +50,30 @@ fn births_of_parents(span: Span, life: Range<Duration>, active: Span) -> Span {
     span.to - life.low.micros() - active.from,
   )
 }
+
+// Finds the living particles of some layers that have the lowest ids. Ids are random, so those are
+// a fair sample, and ids never change, so it's mostly the same sample from one frame to the next.
+fn Effect.living(self, seed: Int, tier: [Size], now: Int, budget: Size) -> List<Entry<Birth>> {
+  claim result.size <= budget
+
+  var shortlist = Shortlist<Birth>.new(budget)
+  for index in tier {
+    layer = @layers[index]
+    @each_run(seed, index, births_alive_at(now, layer.emitter.life), run => {
+      for serial in run.serials.first..run.serials.end {
+        shortlist.offer(rank_of(run.id(serial)), () => {
+          birth = layer.birth(run, serial)
+          if birth.is_alive_at(now) { birth } else { none }
+        })
+      }
+    })
+  }
+
+  shortlist.finish()
+}
+
+// Shifts an id into Int's range, keeping the order.
+fn rank_of(id: u64) -> Int { Int(i128(id) - (1 << 63)) }
 
 // A layer, and the span in which its births matter.
 type Generation { layer: Size, span: Span }
@@ -106,7 +132,7 @@ fn Effect.descend<Look: Owned, E>(
 }
 
 fn Layer.birth(self, run: Run, serial: i128) -> Birth {
-  id = dice.branch(run.key, u64.wrap(serial))
+  id = run.id(serial)
   life = @emitter.life
   Birth {
     id,

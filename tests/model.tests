@@ -11,7 +11,14 @@ type Time = Int where -3 <= it < horizon
 type Stream { count: Count, period: Tick, start: Tick, length: Tick?, is_burst: Bool }
 
 // A plan is the child of an earlier one, or else is at the top.
-type Plan { parent: Count, shortest: Tick, extra_life: Tick, streams: (Stream, Stream?) }
+type Plan {
+  parent: Count,
+  shortest: Tick,
+  extra_life: Tick,
+  priority: Count,
+  streams: (Stream, Stream?),
+}
+
 type Plans = (Plan, Plan, Plan?)
 
 fn listed<T: Owned + Copy>(first: List<T>, last: T?) -> List<T> {
@@ -46,6 +53,7 @@ fn emitter(plans: [Plan], index: Int) -> Emitter<Int> {
     rates,
     bursts,
     speed: between(1e5, 1e6),
+    priority: plan.priority,
     on_death: children_of(plans, index).map(child => emitter(plans, child)),
   }
 }
@@ -130,4 +138,12 @@ test "the living are those that were born and haven't died" (seed: Int, drawn: P
   births = effect.births(seed, 0s, horizon * 1us)
   living = births.filter(birth => birth.born <= now < birth.born + birth.life)
   expect identities(effect.particles_at(seed, now)) == identities(living)
+}
+
+test "a budget keeps the start of the full list" (seed: Int, drawn: Plans, time: Time, budget: u8) {
+  plans = listed([drawn.0, drawn.1], drawn.2)
+  effect = effect_of(plans)
+  everything = effect.particles_at(seed, time * 1us)
+  expect everything.map(particle => (-plans[particle.look].priority, particle.id)).is_sorted()
+  expect effect.particles_at(seed, time * 1us, Int(budget)) == everything.first_items(budget)
 }
