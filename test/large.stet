@@ -1,0 +1,33 @@
+// Checks the three promises on an effect that's far larger than the tests' own, a year into it.
+import bursts { Burst, Effect, Emitter, Rate, between, exactly }
+
+fn main() -> u8 {
+  sparks = Emitter<Int> { looks: [1], life: between(1s, 3s), bursts: [Burst { count: 99 }] }
+  shells = Emitter<Int> {
+    looks: [0],
+    life: exactly(2s),
+    rates: [Rate { count: 5000 }],
+    on_death: [sparks],
+  }
+
+  effect = Effect.new([shells])
+  now = 365 * 24h
+
+  everything = effect.particles_at(1, now)
+  births = effect.births(1, now, now + 1s)
+  halves = effect.births(1, now, now + 333ms) + effect.births(1, now + 333ms, now + 1s)
+  checks = [
+    ("about a million are alive", 990_000 < everything.size < 1_010_000),
+    ("ids are distinct", Set.of(everything.map(particle => particle.id)).size == everything.size),
+    ("a budget keeps the start", effect.particles_at(1, now, 5000) == everything[..5000]),
+    ("births add up", births.size == 500_000 and halves == births),
+    ("a minute's births are counted", effect.count_births(1, now, now + 1m) == 30_000_000),
+    ("the moment is unchanged", effect.particles_at(1, now) == everything),
+  ]
+
+  for (name, has_passed) in checks {
+    if not has_passed { Log.line("failed: {name}") }
+  }
+
+  if checks.all(check => check.1) { 0 } else { 1 }
+}
