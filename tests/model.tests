@@ -140,10 +140,13 @@ test "the living are those that were born and haven't died" (seed: Int, drawn: P
   expect identities(effect.particles_at(seed, now)) == identities(living)
 }
 
-test "a budget keeps the start of the full list" (seed: Int, drawn: Plans, time: Time, budget: u8) {
+test "a budget keeps the start of the full list" (seed: Int, drawn: Plans, time: Time) {
   plans = listed([drawn.0, drawn.1], drawn.2)
   effect = effect_of(plans)
   everything = effect.particles_at(seed, time * 1us)
   expect everything.map(particle => (-plans[particle.look].priority, particle.id)).is_sorted()
-  expect effect.particles_at(seed, time * 1us, Int(budget)) == everything.first_items(budget)
+  for budget in 0..256 {
+    expect effect.particles_at(seed, time * 1us, budget) == everything.first_items(budget)
+    if budget > everything.size { break }
+  }
 }
