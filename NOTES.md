@@ -12,4 +12,16 @@
 4. I see a particle from its birth until its death, and at no other time, always with the same identity and look.
 5. A child emitter fires exactly when and where its parent dies.
 6. A particle is where gravity and drag would have carried it, and none of its numbers is infinite or NaN.
-7. Jumping to a late moment doesn't cost more for the time that was skipped.
+7. Jumping to a late moment costs only what's going on then, and nothing for the time that was skipped.
+
+## Other rules
+- Time starts at 0, and nothing is alive before it. A rate or a burst can't start earlier, so to open on smoke that's already rising, ask for a later time.
+- Times are whole microseconds. A rate's first birth is at its start, and the others are rounded down.
+- A particle with a life of 0 is never seen, but it counts as a birth and fires its children.
+- A child emitter stays where its parent died, and has its own gravity, drag and priority. Its directions don't turn with the parent.
+- With `aim: :outward`, a particle that's born exactly on the emitter's position takes the x axis as outward.
+- Ids and random choices depend on the seed, and on the places of the emitter and its rate or burst in their lists. Adding to the end of a list leaves the other particles as they were, and reordering one reshuffles them.
+- Under a tight budget, a particle can come and go during its life, as others are born and die.
+- Births at the same time are listed by id.
+- A number in a description must be from -1e100 to 1e100, so that no position can overflow.
+- Sizes and opacities are whatever their curves say, and aren't clamped.

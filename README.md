@@ -1,2 +1,92 @@
 # bursts
-Sparks, smoke and confetti that can be computed at any moment, without stepping through time.
+Sparks, smoke and confetti that you can scrub. Describe some emitters, and ask for the particles at any moment, in any order. Nothing is stepped through time, so jumping to the thousandth hour costs only what's going on then.
+
+Add it to a Stet program with `stet add PATH/TO/THIS/FOLDER local/bursts`.
+
+```stet
+import vectors { vec2 }
+import local/bursts { Burst, Curve, Effect, Emitter, between, exactly }
+
+fn main() {
+  sparks = Emitter<Text> {
+    looks: ["gold", "white"],
+    life: between(1s, 2s),
+    bursts: [Burst { count: 200 }],
+    speed: between(50.0, 200.0),
+    gravity: vec2(0.0, 80.0),
+    drag: exactly(1.5),
+    opacity: Curve.ramp(1.0, 0.0),
+  }
+
+  rocket = Emitter<Text> {
+    looks: ["rocket"],
+    life: exactly(1s),
+    bursts: [Burst { count: 1, repeat_every: 3s }],
+    direction: between(-100.0, -80.0),
+    speed: exactly(300.0),
+    priority: 1,
+    on_death: [sparks],
+  }
+
+  effect = Effect.new([rocket])
+  for particle in effect.particles_at(seed: 7, time: 1h + 1500ms, budget: 3) {
+    (x, y) = (particle.position.x.round(), particle.position.y.round())
+    Console.print("{particle.id.hex(16)}: {particle.look} at {x}, {y}")
+  }
+}
+```
+```text
+00bf76fd11c1cb70: white at -13, -323
+0436050e9680eabc: gold at 30, -275
+05e16bf32b1f7ff4: gold at 35, -273
+```
+
+demo/ draws fireworks, smoke and confetti. This writes its picture at 2.6 seconds, with at most 2,000 particles:
+
+    stet build demo/main.stet -o tmp/demo
+    tmp/demo 2.6 2000 > tmp/frame.svg
+
+## Calls
+| Call | What it does |
+|-|-|
+| `Effect.new(emitters)` | Checks the description. A mistake fails with its place, as in `emitters[0].on_death[1].drag is negative`. |
+| `particles_at(seed, time, budget)` | Returns the living particles, by priority and then by id. The budget is optional, and keeps the start of that list. |
+| `births(seed, from, to)` | Returns the particles born from `from` until just before `to`, in order of birth. Use it to cue sounds, say. |
+| `count_births(seed, from, to)` | Counts them without making them. It fails if the count doesn't fit in an Int. |
+
+A particle has an `id`, its `parent`'s id, a `look`, `born`, `age`, `life`, `progress`, `position`, `velocity`, `rotation`, `size` and `opacity`. `particle.random(channel)` gives it steady random numbers for choices of your own. An id is a 64-bit hash, so among a million particles there's about one chance in 37 million that any two share one.
+
+## Describing an emitter
+Only `looks` and `life` are required, but nothing is born without a rate or a burst. A range, written `between(low, high)` or `exactly(value)`, gives each particle its own value. emitter.stet has the details and the defaults.
+
+| Field | What it says |
+|-|-|
+| `looks` | Appearance data of any type of yours. Each particle gets one at random. |
+| `life` | A range of Durations. |
+| `rates` | Steady streams, such as `Rate { count: 30, per: 1s, from: 2s, until: 5s }`. |
+| `bursts` | Sudden ones, such as `Burst { count: 50, at: 1s, repeat_every: 2s, until: 9s }`. |
+| `position`, `shape` | Where particles start: on a `:point`, `:line(end)`, `:rectangle(size)`, `:ring(radius)` or `:disc(radius)`. |
+| `direction`, `speed`, `aim` | Ranges for the launch. Degrees go from the x axis toward the y axis, or with `aim: :outward`, from straight out. |
+| `gravity`, `drag` | A vector and a range. The acceleration is `gravity - drag * velocity`. |
+| `rotation`, `spin` | Ranges, in degrees and degrees per second. |
+| `size`, `opacity`, `scale` | Two curves over a particle's life, such as `Curve { keys: [(0.0, 0.0), (0.2, 1.0), (1.0, 0.0)] }`, and a range that multiplies the size. |
+| `priority` | A short budget keeps higher priorities first. Emitters of equal priority are thinned evenly. |
+| `on_death` | Child emitters, which fire when and where each particle dies. They can have children too. |
+| `inherit_velocity` | On a child, its share of the parent's last velocity. |
+
+## Speed
+A call looks at the particles that are young enough to be alive, and at the ancestors whose child emitters could still be running. So give a child's rate or repeated burst an `until`, unless every one that ever fired should go on forever. With a budget, memory depends on the budget and not on how many are alive.
+
+On one core, bench/main.stet took about 3 ms for a frame of 10,000 particles, 0.4 s for a million, and 17 ms to thin a million to 5,000.
+
+## What's proved
+- **A moment doesn't depend on what was asked before.** The compiler checks this: the calls can't change the Effect, and can't reach a clock or anything else outside.
+- **Births add up, for each rate or burst.** A span has exactly the births that are due in it, adjoining spans share them out with none lost or repeated, and each whole period has exactly its count. Gathering those across emitters and generations is only tested.
+- **The spans that are searched are wide enough** to hold each living particle's birth, and the birth of each parent of a child that's wanted. That the search is given the right lives and delays is only tested.
+- **A budget is never exceeded.**
+- **Thinning only adds as the budget grows.** From any stream of particles of one priority, it keeps as many living ones as the budget allows, and the ids that a smaller budget keeps are the first of those that a larger one keeps. Joining the priorities, and feeding it the same stream for each budget, are only tested.
+
+## What's only tested
+Generated effects of up to three generations are compared with a model that steps through every microsecond, and checked for who's alive, for adjoining spans and for each small budget. Motion is compared with numerical integration. Shapes, curves, where children start, the evenness of the random choices, finite results at the extremes and the refusal of bad descriptions have example tests. test/large.stet checks an effect of a million particles.
+
+Most indexes and sums outside core/schedule.stet are checked at run time. A negative budget is a caller's mistake, and panics.
