@@ -94,3 +94,35 @@ test "three hundred generations each last the longest time" {
   expect effect.particles_at(1, longest).map(particle => particle.born) == [longest]
   expect effect.count_births(1, -longest, longest) == 1
 }
+
+type Wait = Duration where it >= 0s
+
+test "any lives and delays add up, however long" (
+  lives: [Wait; 2],
+  delays: [Wait; 2],
+  time: Duration,
+) {
+  child = Emitter {
+    ..sparks(),
+    life: exactly(lives[1]),
+    bursts: [Burst { count: 1, at: delays[1] }],
+  }
+
+  parent = Emitter {
+    ..rocket(child),
+    life: exactly(lives[0]),
+    bursts: [Burst { count: 1, at: delays[0] }],
+  }
+
+  effect = Effect.new([parent])
+
+  now = time.micros()
+  parent_born = delays[0].micros()
+  child_born = parent_born + lives[0].micros() + delays[1].micros()
+  var expected = List<Text>()
+  if parent_born <= now < parent_born + lives[0].micros() { expected.push("rocket") }
+  if child_born <= now < child_born + lives[1].micros() { expected.push("spark") }
+
+  expect looks_at(effect, time) == expected
+  expect effect.count_births(1, 0s, time) == Int(parent_born < now) + Int(child_born < now)
+}
