@@ -14,6 +14,12 @@ type Layer<Look: Owned> {
 // One of an emitter's rates or bursts. Its key sets its particles' ids apart from the others'.
 type Source { key: u64, schedule: Schedule }
 
+spec fn parents_come_first<Look: Owned>(layers: [Layer<Look>]) -> Bool {
+  every index, layer in layers {
+    if layer.parent is some(parent) { parent < index }
+  }
+}
+
 // Checks some emitters and all their descendants, and adds a layer for each.
 fn add_layers<Look: Owned>(
   edit layers: List<Layer<Look>>,
@@ -21,9 +27,13 @@ fn add_layers<Look: Owned>(
   parent: Size?,
   path: Str,
 ) fails Invalid {
+  proved require parents_come_first(layers), if parent is some(index) { index < layers.size }
+  claim parents_come_first(layers) and layers.size >= old layers.size
   claim terminates
 
   for place, each in take emitters {
+    invariant parents_come_first(layers) and layers.size >= old layers.size
+
     var emitter = each
     check_emitter(emitter, "{path}[{place}]")
     children = replace(edit emitter.on_death, [])

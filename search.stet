@@ -90,6 +90,8 @@ fn Effect.each_run<Look: Owned, E>(self, seed: Int, layer: Size, span: Span, vis
 // Works back from a layer's births to those of its ancestors that could have led to them, and lists
 // the oldest generation first. Returns none if it finds that there can't be any.
 fn Effect.lineage(self, layer: Size, span: Span) -> List<Generation>? {
+  claim terminates
+
   var lineage = List<Generation>(), child = Generation { layer, span }
   loop {
     decreases child.layer
