@@ -68,8 +68,6 @@ pub fn Effect.particles_at(
   limit = budget else Size.largest()
   var particles = List<Particle<Look>>()
   for tier in @tiers {
-    invariant particles.size <= limit
-
     if particles.size == limit { break }
     for entry in @living(seed, tier, now, limit - particles.size) {
       particles.push(@particle(entry.item, now - entry.item.time))

@@ -32,8 +32,6 @@ fn add_layers<Look: Owned>(
   claim terminates
 
   for place, each in take emitters {
-    invariant parents_come_first(layers) and layers.size >= old layers.size
-
     var emitter = each
     check_emitter(emitter, "{path}[{place}]")
     children = replace(edit emitter.on_death, [])

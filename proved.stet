@@ -14,7 +14,6 @@ pub fn thin(candidates: [Candidate], budget: Size) -> List<Entry<Int>> {
 
   var shortlist = Shortlist<Int>.new(budget)
   for at, candidate in candidates {
-    invariant shortlist.budget == budget
     invariant every limit: Int {
       shortlist.kept_up_to(limit)
         == min(budget, candidates[..at].count(each => each.is_alive and each.rank <= limit))

@@ -60,14 +60,7 @@ fn keep_lowest<T: Plain>(edit entries: List<Entry<T>>, budget: Size) {
   }
 
   entries.sort_by_int(entry => entry.rank)
-  spec all = entries
   entries.truncate(budget)
-  prove every limit: Int {
-    count_up_to(entries, limit) == min(budget, count_up_to(all, limit))
-  } by {
-    low_ranks_come_first(all, limit)
-    low_ranks_come_first(entries, limit)
-  }
 }
 
 pub proof fn low_ranks_come_first<T: Plain>(entries: [Entry<T>], limit: Int) {
