@@ -23,6 +23,19 @@ test "a birth is the particle as it's first seen" {
   }
 }
 
+test "births at the same time are listed by id, whichever emitters they're from" (seed: Int) {
+  pops = Emitter<Text> {
+    looks: ["pop"],
+    life: exactly(1s),
+    rates: [Rate { count: 1 }],
+    bursts: [Burst { count: 5, repeat_every: 1s }],
+  }
+
+  effect = Effect.new([Emitter { ..pops, on_death: [pops] }, Emitter { ..pops, priority: 1 }])
+  order = effect.births(seed, 0s, 2s).map(birth => (birth.born, birth.id))
+  expect order.size == 12 + 12 + 36 and order.is_sorted()
+}
+
 test "a particle with no life is born, but never seen" {
   flash = Emitter<Text> { looks: ["flash"], life: exactly(0s), bursts: [Burst { count: 1 }] }
   effect = Effect.new([flash])

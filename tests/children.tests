@@ -47,6 +47,28 @@ test "a child's time, position and velocity count from the death" {
   expect spark.born == 7s and spark.position == vec2(22.5, 7.0) and spark.velocity == vec2(5.0, 0.0)
 }
 
+test "a child has its own gravity and drag, and its directions don't turn with its parent" {
+  child = Emitter {
+    ..sparks(),
+    bursts: [Burst { count: 1 }],
+    aim: each(:fixed, :outward),
+    direction: exactly(0.0),
+    speed: exactly(4.0),
+  }
+
+  parent = Emitter {
+    ..rocket(child),
+    direction: exactly(60.0),
+    gravity: vec2(-3.0, 9.0),
+    drag: exactly(0.5),
+  }
+
+  effect = Effect.new([parent])
+  (born, later) = (effect.particles_at(1, 2s)[0], effect.particles_at(1, 2500ms)[0])
+  expect born.velocity == vec2(4.0, 0.0) and later.velocity == born.velocity
+  expect (later.position - born.position - vec2(2.0, 0.0)).length() < 1e-9
+}
+
 test "a child starts where its own parent was last seen, in every generation" (seed: Int) {
   wanderer = Emitter {
     ..sparks(),

@@ -50,3 +50,9 @@ test "a particle with no life is born at the start of its curves" {
   effect = Effect.new([Emitter { ..puff(), life: exactly(0s), size: Curve.ramp(3.0, 5.0) }])
   expect effect.births(1, 0s, 1s).map(birth => (birth.progress, birth.size)) == [(0.0, 3.0)]
 }
+
+test "sizes and opacities aren't clamped" {
+  value = each(-2.0, 300.0)
+  effect = Effect.new([Emitter { ..puff(), size: Curve.level(value), opacity: Curve.level(value) }])
+  expect effect.particles_at(1, 1s).map(shown => (shown.size, shown.opacity)) == [(value, value)]
+}

@@ -77,6 +77,44 @@ test "a ring that's aimed outward grows" {
   expect is_about_half(points, point => point.y < 0.0)
 }
 
+test "an outward direction turns from straight out, as the x axis turns toward the y axis" {
+  (degrees, along, across) = each((90.0, 0.0, 3.0), (180.0, -3.0, 0.0), (-90.0, 0.0, -3.0))
+  swirl = Emitter {
+    ..cloud(),
+    position: vec2(100.0, 0.0),
+    shape: :disc(2.0),
+    aim: :outward,
+    direction: exactly(degrees),
+    speed: exactly(3.0),
+  }
+
+  effect = Effect.new([swirl])
+  particles = effect.particles_at(1, 0s)
+  expect particles.size == 2000
+  for particle in particles {
+    offset = particle.position - swirl.position
+    out = offset.scale(1.0 / offset.length())
+    expected = out.scale(along) + vec2(-out.y, out.x).scale(across)
+    expect (particle.velocity - expected).length() < 1e-9
+  }
+}
+
+test "on the emitter's own position, outward is along the x axis" {
+  (degrees, expected) = each((0.0, vec2(3.0, 0.0)), (90.0, vec2(0.0, 3.0)))
+  jet = Emitter {
+    ..cloud(),
+    bursts: [Burst { count: 1 }],
+    position: vec2(-5.0, 7.0),
+    shape: each(:point, :ring(0.0)),
+    aim: :outward,
+    direction: exactly(degrees),
+    speed: exactly(3.0),
+  }
+
+  effect = Effect.new([jet])
+  expect (effect.particles_at(1, 0s)[0].velocity - expected).length() < 1e-9
+}
+
 test "the largest numbers stay finite for the longest time" {
   longest = 1us * (1 << 60)
   huge = vec2(1e100, -1e100)
