@@ -1,6 +1,7 @@
 # Notes
 
 ## Open questions about the spec
+- **What counts as "going on", in rule 7?** I took it to include each dead parent that the schedules and the ranges of lives can't rule out, though no particle of its may be alive. That can outnumber the particles in two ways. If a parent's life is anything from 0 to an hour and its child bursts 100 hours later, an hour's worth of parents must each be looked at, since only its id says how long each one lived. And if a parent and its child both repeat forever with gaps, a call takes a step for each repeat so far of the one that has repeated less, even at a moment when they all miss. An `until` on either ends that.
 - **Two dimensions or three?** The spec speaks of video editors and interfaces, so particles move in a plane.
 - **Does a thinned parent still have children?** Yes. A budget only chooses what's shown, or else a larger one could lose particles that a smaller one had kept.
 - **What are the births in a span that runs backward?** There are none. A caller who scrubs backward puts the earlier time first.

@@ -1,5 +1,5 @@
 # bursts
-Sparks, smoke and confetti that you can scrub. Describe some emitters, and ask for the particles at any moment, in any order. Nothing is stepped through time, so jumping to the thousandth hour costs only what's going on then.
+Sparks, smoke and confetti that you can scrub. Describe some emitters, and ask for the particles at any moment, in any order. Nothing is stepped through time, so jumping to the thousandth hour costs only what's going on then (see Speed).
 
 Add it to a Stet program with `stet add PATH/TO/THIS/FOLDER local/bursts`.
 
@@ -75,7 +75,9 @@ Only `looks` and `life` are required, but nothing is born without a rate or a bu
 | `inherit_velocity` | On a child, its share of the parent's last velocity. |
 
 ## Speed
-A call looks at the particles that are young enough to be alive, and at the ancestors whose child emitters could still be running. So give a child's rate or repeated burst an `until`, unless every one that ever fired should go on forever. With a budget, memory depends on the budget and not on how many are alive.
+A call looks at the particles that are young enough to be alive, and at the ancestors that could have led to them. It jumps over the parents whose child emitters are waiting between births, however long the wait. It can't tell when a parent died without looking at it, so a wide range of lives means more parents to look at.
+
+Give a child's rate or repeated burst an `until`, unless every one that ever fired should go on forever. If its parent goes on forever too, then calls get slower as those pile up, even at a moment when none of them has a particle alive. With a budget, memory depends on the budget and not on how many are alive.
 
 On one core, bench/main.stet took about 3 ms for a frame of 10,000 particles, 0.4 s for a million, and 17 ms to thin a million to 5,000.
 

@@ -5,7 +5,7 @@
 
 pub module
 
-part emitter, curve, checking, layer, search, flight
+part emitter, curve, checking, layer, search, gaps, flight
 
 import vectors { Vec2, vec2 }
 import ./core/dice

@@ -84,7 +84,7 @@ fn Effect.each_run<Look: Owned, E>(self, seed: Int, layer: Size, span: Span, vis
   lineage = @lineage(layer, span) else return
   at_rest = Body { position: Vec2.zero(), velocity: Vec2.zero() }
   start = Firing { key: dice.branch(u64.wrap(seed), 0), parent: none, time: 0, body: at_rest }
-  @descend(lineage, start, visit)
+  _ = @descend(lineage, start, visit)
 }
 
 // Works back from a layer's births to those of its ancestors that could have led to them, and lists
@@ -108,29 +108,45 @@ fn Effect.lineage(self, layer: Size, span: Span) -> List<Generation>? {
   lineage
 }
 
-// Fires the first generation's emitter, and follows each death down to the last generation.
+// Fires the first generation's emitter, and follows each death down to the last generation. Returns
+// whether it found any births there.
 fn Effect.descend<Look: Owned, E>(
   self,
   lineage: [Generation],
   firing: Firing,
   visit: fn(Run) fails E,
-) fails E {
+) -> Bool fails E {
   claim terminates
 
   Generation { layer: index, span } = lineage[0]
   layer = @layers[index]
+  var has_found = false
   for source in layer.sources {
     serials = source.schedule.born_in(span.from - firing.time, span.to - firing.time)
     run = Run { layer: index, firing, key: dice.branch(firing.key, source.key), serials }
     if lineage.size == 1 {
       visit(run)
-    } else {
-      for serial in serials.first..serials.end {
-        // allow(deep-input): This goes only as deep as the caller has nested its emitters.
-        @descend(lineage[1..], layer.death(layer.birth(run, serial)), visit)
+      if serials.first < serials.end { has_found = true }
+      continue
+    }
+
+    var serial = serials.first
+    while serial < serials.end {
+      birth = layer.birth(run, serial)
+      serial += 1
+
+      // allow(deep-input): This goes only as deep as the caller has nested its emitters.
+      if @descend(lineage[1..], layer.death(birth), visit) {
+        has_found = true
+      } else {
+        // Looking ahead only after a miss keeps it from slowing a busy effect.
+        useful = @next_useful_birth(lineage, birth.time)
+        serial = max(serial, source.schedule.born_before(useful - firing.time))
       }
     }
   }
+
+  has_found
 }
 
 fn Layer.birth(self, run: Run, serial: i128) -> Birth {

@@ -24,6 +24,12 @@ fn fireworks(alive: Int) -> Emitter<Int> {
   Emitter { ..fountain(alive / 100), life: exactly(2s), on_death: [shell] }
 }
 
+// Each particle leaves a spark when it dies, and another after a long wait.
+fn echoes(alive: Int) -> Emitter<Int> {
+  echo = Emitter { ..sparks(), bursts: [Burst { count: 1 }, Burst { count: 1, at: 100h }] }
+  Emitter { ..fountain(alive / 3), on_death: [echo] }
+}
+
 fn time_frames(name: Str, emitter: Emitter<Int>, start: Duration, budget: Size?) {
   effect = Effect.new([emitter])
   frames = 5
@@ -41,6 +47,7 @@ fn main() {
   time_frames("fountain of 10,000", fountain(10_000), 10s, none)
   time_frames("the same, 1,000 years on", fountain(10_000), 365_000 * 24h, none)
   time_frames("fireworks of 10,000", fireworks(10_000), 10s, none)
+  time_frames("echoes of 10,000, 1,000 hours on", echoes(10_000), 1000h, none)
   time_frames("fountain of 1,000,000", fountain(1_000_000), 10s, none)
   time_frames("the same, thinned", fountain(1_000_000), 10s, 5000)
   time_frames("fireworks of 1,000,000, thinned", fireworks(1_000_000), 10s, 5000)

@@ -39,7 +39,7 @@ pub spec fn Schedule.due(self, serial: Int) -> Int {
 }
 
 // Counts the births before a time.
-fn Schedule.born_before(self, time: Micros) -> Serial {
+pub fn Schedule.born_before(self, time: Micros) -> Serial {
   claim every serial: Serial { (serial < result) == (@due(serial) < min(time, @end)) }
 
   elapsed = i128(min(time, @end) - @start)
