@@ -5,7 +5,7 @@
 
 pub module
 
-part emitter, curve, checking, layer, search, gaps, flight
+part emitter, curve, checking, layer, search, gaps, collectors, flight
 
 import vectors { Vec2, vec2 }
 import ./core/dice
@@ -82,13 +82,10 @@ pub fn Effect.particles_at(
 // span that runs backward has no births.
 pub fn Effect.births(self, seed: Int, from: Duration, to: Duration) -> List<Particle<Look>>
     uses nothing {
-  var births = List<Birth>()
-  for index, layer in @layers {
-    @each_run(seed, index, Span.new(from.micros(), to.micros()), run => {
-      for serial in run.serials.first..run.serials.end { births.push(layer.birth(run, serial)) }
-    })
-  }
+  var listing = Listing {}
+  @search_all(seed, Span.new(from.micros(), to.micros()), edit listing)
 
+  var births = take listing.births
   births.sort_by(birth => (birth.time, birth.id))
   births.map(birth => @particle(birth, age: 0))
 }
@@ -96,14 +93,9 @@ pub fn Effect.births(self, seed: Int, from: Duration, to: Duration) -> List<Part
 // Says how many particles `births` would return, without making them.
 pub fn Effect.count_births(self, seed: Int, from: Duration, to: Duration) -> Int
     fails TooManyToCount uses nothing {
-  var total = 0
-  for index in 0..@layers.size {
-    @each_run(seed, index, Span.new(from.micros(), to.micros()), run => {
-      total = Int.of(i128(total) + run.serials.end - run.serials.first) else fail TooManyToCount {}
-    })
-  }
-
-  total
+  var counting = Counting {}
+  @search_all(seed, Span.new(from.micros(), to.micros()), edit counting)
+  counting.total else fail TooManyToCount {}
 }
 
 // Returns a number that's at least 0 and less than 1, for a choice of your own such as a tint. It's

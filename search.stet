@@ -13,10 +13,26 @@ fn Span.is_empty(self) -> Bool { @to <= @from }
 // What set an emitter off: its parent's death, or else the start of the effect.
 type Firing { key: u64, parent: u64?, time: Length, body: Body }
 
-// Some particles that one source makes in a row, after one firing.
-type Run { layer: Size, firing: Firing, key: u64, serials: Serials }
+// What the particles of one source have in common, after one firing.
+type Origin { layer: Size, life: Range<Duration>, firing: Firing, key: u64 }
+  where 0s <= life.low <= life.high
 
-fn Run.id(self, serial: i128) -> u64 { dice.branch(@key, u64.wrap(serial)) }
+// Some of those particles, which are born in a row.
+type Run { origin: Origin, serials: Serials }
+
+fn Run.id(self, serial: i128) -> u64 { dice.branch(@origin.key, u64.wrap(serial)) }
+
+fn Run.birth(self, serial: i128) -> Birth {
+  Origin { layer, life, firing, .. } = @origin
+  id = @id(serial)
+  Birth {
+    id,
+    layer,
+    firing,
+    time: firing.time + @serials.birth_time(serial),
+    life: dice.between(dice.roll(id, :life), life.low.micros(), life.high.micros()),
+  }
+}
 
 type Birth { id: u64, layer: Size, firing: Firing, time: Length, life: Length }
 
@@ -51,40 +67,31 @@ fn births_of_parents(span: Span, life: Range<Duration>, active: Span) -> Span {
   )
 }
 
-// Finds the living particles of some layers that have the lowest ids. Ids are random, so those are
-// a fair sample, and ids never change, so it's mostly the same sample from one frame to the next.
+// Finds the living particles of some layers that have the lowest ids.
 fn Effect.living(self, seed: Int, tier: [Size], now: Int, budget: Size) -> List<Entry<Birth>> {
   claim result.size <= budget
 
-  var shortlist = Shortlist<Birth>.new(budget)
+  var thinning = Thinning { now, shortlist: Shortlist.new(budget) }
   for index in tier {
-    layer = @layers[index]
-    @each_run(seed, index, births_alive_at(now, layer.emitter.life), run => {
-      for serial in run.serials.first..run.serials.end {
-        shortlist.offer(rank_of(run.id(serial)), () => {
-          birth = layer.birth(run, serial)
-          if birth.is_alive_at(now) { birth } else { none }
-        })
-      }
-    })
+    @search(seed, index, births_alive_at(now, @layers[index].emitter.life), edit thinning)
   }
 
-  shortlist.finish()
+  thinning.shortlist.finish()
 }
 
-// Shifts an id into Int's range, keeping the order.
-fn rank_of(id: u64) -> Int { Int(i128(id) - (1 << 63)) }
+fn Effect.search_all(self, seed: Int, span: Span, edit collector: any Collector) {
+  for index in 0..@layers.size { @search(seed, index, span, edit collector) }
+}
 
 // A layer, and the span in which its births matter.
 type Generation { layer: Size, span: Span }
 
-// Visits all of one layer's births in a span, a run at a time.
-fn Effect.each_run<Look: Owned, E>(self, seed: Int, layer: Size, span: Span, visit: fn(Run) fails E)
-    fails E {
+// Collects all of one layer's births in a span, a run at a time.
+fn Effect.search(self, seed: Int, layer: Size, span: Span, edit collector: any Collector) {
   lineage = @lineage(layer, span) else return
   at_rest = Body { position: Vec2.zero(), velocity: Vec2.zero() }
   start = Firing { key: dice.branch(u64.wrap(seed), 0), parent: none, time: 0, body: at_rest }
-  _ = @descend(lineage, start, visit)
+  _ = @descend(lineage, start, edit collector)
 }
 
 // Works back from a layer's births to those of its ancestors that could have led to them, and lists
@@ -110,55 +117,54 @@ fn Effect.lineage(self, layer: Size, span: Span) -> List<Generation>? {
 
 // Fires the first generation's emitter, and follows each death down to the last generation. Returns
 // whether it found any births there.
-fn Effect.descend<Look: Owned, E>(
+fn Effect.descend(
   self,
   lineage: [Generation],
   firing: Firing,
-  visit: fn(Run) fails E,
-) -> Bool fails E {
+  edit collector: any Collector,
+) -> Bool {
   claim terminates
 
   Generation { layer: index, span } = lineage[0]
   layer = @layers[index]
   var has_found = false
   for source in layer.sources {
-    serials = source.schedule.born_in(span.from - firing.time, span.to - firing.time)
-    run = Run { layer: index, firing, key: dice.branch(firing.key, source.key), serials }
-    if lineage.size == 1 {
-      visit(run)
-      if serials.first < serials.end { has_found = true }
-      continue
+    key = dice.branch(firing.key, source.key)
+    run = Run {
+      origin: Origin { layer: index, life: layer.emitter.life, firing, key },
+      serials: source.schedule.born_in(span.from - firing.time, span.to - firing.time),
     }
 
-    var serial = serials.first
-    while serial < serials.end {
-      birth = layer.birth(run, serial)
-      serial += 1
-
-      // allow(deep-input): This goes only as deep as the caller has nested its emitters.
-      if @descend(lineage[1..], layer.death(birth), visit) {
-        has_found = true
-      } else {
-        // Looking ahead only after a miss keeps it from slowing a busy effect.
-        useful = @next_useful_birth(lineage, birth.time)
-        serial = max(serial, source.schedule.born_before(useful - firing.time))
-      }
-    }
+    // allow(deep-input): This goes only as deep as the caller has nested its emitters.
+    if @follow(lineage, run, edit collector) { has_found = true }
   }
 
   has_found
 }
 
-fn Layer.birth(self, run: Run, serial: i128) -> Birth {
-  id = run.id(serial)
-  life = @emitter.life
-  Birth {
-    id,
-    layer: run.layer,
-    firing: run.firing,
-    time: run.firing.time + run.serials.birth_time(serial),
-    life: dice.between(dice.roll(id, :life), life.low.micros(), life.high.micros()),
+// Does the same for one run of the first generation.
+fn Effect.follow(self, lineage: [Generation], run: Run, edit collector: any Collector) -> Bool {
+  Serials { schedule, first, end } = run.serials
+  if lineage.size == 1 {
+    collector.add(run)
+    return first < end
   }
+
+  layer = @layers[lineage[0].layer]
+  var serial = first, has_found = false
+  while serial < end and not collector.has_enough() {
+    birth = run.birth(serial)
+    serial += 1
+    if @descend(lineage[1..], layer.death(birth), edit collector) {
+      has_found = true
+    } else {
+      // Looking ahead only after a miss keeps it from slowing a busy effect.
+      useful = @next_useful_birth(lineage, birth.time)
+      serial = max(serial, schedule.born_before(useful - birth.firing.time))
+    }
+  }
+
+  has_found
 }
 
 fn Layer.death(self, birth: Birth) -> Firing {

@@ -23,7 +23,11 @@ pub data Schedule { start: Length, end: Length, count: Int, period: Length, spac
   where start <= end, count >= 0, period >= 1
 
 // Some of a schedule's particles, from the serial number `first` until just before `end`.
-pub type Serials { schedule: Schedule, pub readonly first: Serial, pub readonly end: Serial }
+pub type Serials {
+  pub readonly schedule: Schedule,
+  pub readonly first: Serial,
+  pub readonly end: Serial,
+}
   claim every serial: Serial {
     if serial < @end { @schedule.due(serial) < @schedule.end }
   }

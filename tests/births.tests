@@ -70,3 +70,10 @@ test "a count that doesn't fit is refused" {
   expect effect.count_births(1, 1h, 1h + 1s) == Int.max_value()
   expect effect.count_births(1, 1h, 1h + 1s + 1us) fails TooManyToCount {}
 }
+
+test "counting stops as soon as there are too many, however many parents are left" {
+  flood = Emitter<Text> { looks: ["drop"], life: exactly(1s), bursts: [Burst { count: 1 << 62 }] }
+  effect = Effect.new([Emitter { ..flood, on_death: [flood] }])
+  expect effect.count_births(1, 1s, 2s) fails TooManyToCount {}
+  expect "{TooManyToCount {}}" == "there are more births than an Int can count"
+}

@@ -1,0 +1,51 @@
+// What each kind of query does with the births that the search finds.
+part of bursts
+
+// The search takes one of these in place of a closure, since a proof can't follow a closure through
+// a recursion.
+trait Collector {
+  add(edit self, run: Run)
+
+  // The search stops once this is true.
+  has_enough(self) -> Bool { false }
+}
+
+// Keeps every birth.
+type Listing { births: List<Birth> = [] }
+
+Listing is Collector {
+  fn add(edit self, run: Run) {
+    for serial in run.serials.first..run.serials.end { @births.push(run.birth(serial)) }
+  }
+}
+
+// Counts the births without making them. The total is none once it's too large for an Int.
+type Counting { total: Int? = 0 }
+
+Counting is Collector {
+  fn add(edit self, run: Run) {
+    total = @total else return
+    @total = Int.of(i128(total) + run.serials.end - run.serials.first)
+  }
+
+  fn has_enough(self) -> Bool { @total is none }
+}
+
+// Keeps the living particles that have the lowest ids. Ids are random, so those are a fair sample,
+// and ids never change, so it's mostly the same sample from one frame to the next.
+type Thinning { now: Int, shortlist: Shortlist<Birth> }
+
+Thinning is Collector {
+  fn add(edit self, run: Run) {
+    now = @now
+    for serial in run.serials.first..run.serials.end {
+      @shortlist.offer(rank_of(run.id(serial)), () => {
+        birth = run.birth(serial)
+        if birth.is_alive_at(now) { birth } else { none }
+      })
+    }
+  }
+}
+
+// Shifts an id into Int's range, keeping the order.
+fn rank_of(id: u64) -> Int { Int(i128(id) - (1 << 63)) }
