@@ -5,12 +5,13 @@
 
 pub module
 
-part emitter, curve, checking, layer, search, gaps, collectors, flight
+part emitter, curve, checking, layer, search, gaps, collectors, flight, history
+part proofs/lineage
 
 import vectors { Vec2, vec2 }
 import ./core/dice
 import ./core/motion { Body }
-import ./core/schedule { Length, Schedule, Serials, endless }
+import ./core/schedule { Length, Schedule, Serial, Serials, endless }
 import ./core/shortlist { Entry, Shortlist }
 
 // A tier has the indexes of the layers that share a priority. The highest priority comes first.

@@ -24,6 +24,8 @@ pub Invalid is Shown {
 }
 
 fn check_emitter<Look: Owned>(emitter: Emitter<Look>, path: Str) fails Invalid {
+  claim if succeeds { 0s <= emitter.life.low <= emitter.life.high }
+
   if emitter.looks.is_empty() { refuse("{path}.looks", :empty) }
   if emitter.life.low < 0s { refuse("{path}.life", :negative) }
   if emitter.life.high < emitter.life.low { refuse("{path}.life", :out_of_order) }

@@ -5,6 +5,9 @@ part of bursts
 
 // Returns a time before which no birth of the first generation is useful, counting from `from`.
 fn Effect.next_useful_birth(self, lineage: [Generation], from: Length) -> Length {
+  claim terminates
+  decreases (lineage.size, 0)
+
   Generation { layer, span } = lineage[0]
   if from < span.from { return span.from }
   if from >= span.to { return endless }
@@ -19,6 +22,8 @@ fn Effect.next_useful_birth(self, lineage: [Generation], from: Length) -> Length
 
 // Returns a time before which no firing of the first generation is useful, counting from `from`.
 fn Effect.next_useful_firing(self, lineage: [Generation], from: Length) -> Length {
+  decreases (lineage.size, 1)
+
   Generation { layer, span } = lineage[0]
   var earliest: Length = endless
   for source in @layers[layer].sources {

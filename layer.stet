@@ -10,6 +10,10 @@ type Layer<Look: Owned> {
   // All of its births are in this span, counted from when it fires.
   active: Span,
 }
+  claim 0s <= @emitter.life.low <= @emitter.life.high
+  claim every source in @sources {
+    @active.from <= source.schedule.start and source.schedule.end <= @active.to
+  }
 
 // One of an emitter's rates or bursts. Its key sets its particles' ids apart from the others'.
 type Source { key: u64, schedule: Schedule }

@@ -97,22 +97,54 @@ fn Effect.search(self, seed: Int, layer: Size, span: Span, edit collector: any C
 // Works back from a layer's births to those of its ancestors that could have led to them, and lists
 // the oldest generation first. Returns none if it finds that there can't be any.
 fn Effect.lineage(self, layer: Size, span: Span) -> List<Generation>? {
+  require layer < @layers.size
   claim terminates
-
-  var lineage = List<Generation>(), child = Generation { layer, span }
-  loop {
-    decreases child.layer
-
-    active = @layers[child.layer].active
-    if child.span.is_empty() or active.is_empty() { return none }
-    lineage.push(child)
-    parent = @layers[child.layer].parent else break
-    life = @layers[parent].emitter.life
-    child = Generation { layer: parent, span: births_of_parents(child.span, life, active) }
+  claim if result is some(lineage) {
+    @is_lineage(lineage) and @layers[lineage[0].layer].parent is none
   }
 
-  lineage.reverse()
-  lineage
+  claim every seed: Int {
+    wanted = born_during(@history(seed, layer), span.from, span.to)
+    if result is some(lineage) {
+      identical(@found_along(seed, lineage), wanted)
+    } else {
+      wanted.size == 0
+    }
+  }
+
+  var lineage: List<Generation> = [Generation { layer, span }]
+  loop {
+    invariant @is_lineage(lineage)
+    invariant every seed: Int {
+      identical(@found_along(seed, lineage), born_during(@history(seed, layer), span.from, span.to))
+    }
+
+    decreases lineage[0].layer
+
+    child = lineage[0]
+    active = @layers[child.layer].active
+    if child.span.is_empty() or active.is_empty() {
+      prove every seed: Int { @found_along(seed, lineage).size == 0 } by {
+        if active.is_empty() { @idle_layer_has_no_history(seed, child.layer) }
+        @no_births_no_descendants(lineage, child.wanted(@history(seed, child.layer)))
+      }
+
+      return none
+    }
+
+    index = @layers[child.layer].parent else return lineage
+    life = @layers[index].emitter.life
+    parent = Generation { layer: index, span: births_of_parents(child.span, life, active) }
+    spec shorter = lineage
+    lineage.insert(0, parent)
+    prove identical(lineage[1..], shorter)
+    prove every seed: Int {
+      identical(@found_along(seed, lineage), @found_along(seed, shorter))
+    } by {
+      @history_is_allowed(seed, index)
+      @wanted_parents_suffice(parent, child, @history(seed, index))
+    }
+  }
 }
 
 // Fires the first generation's emitter, and follows each death down to the last generation. Returns
@@ -124,6 +156,7 @@ fn Effect.descend(
   edit collector: any Collector,
 ) -> Bool {
   claim terminates
+  decreases (lineage.size, 1)
 
   Generation { layer: index, span } = lineage[0]
   layer = @layers[index]
@@ -144,6 +177,8 @@ fn Effect.descend(
 
 // Does the same for one run of the first generation.
 fn Effect.follow(self, lineage: [Generation], run: Run, edit collector: any Collector) -> Bool {
+  decreases (lineage.size, 0)
+
   Serials { schedule, first, end } = run.serials
   if lineage.size == 1 {
     collector.add(run)

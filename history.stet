@@ -1,0 +1,73 @@
+// Says which particles an effect has, from the start to the end of time, whatever is asked of it.
+// The queries are proved against this. It never runs, so it searches for nothing and skips nothing.
+// It shares only the dice and the motion with the code, and must stay apart from the rest.
+part of bursts
+
+// Every birth of one layer. A child layer fires once for each death in its parent layer.
+spec fn Effect.history(self, seed: Int, layer: Size) -> [Birth] {
+  require layer < @layers.size
+  decreases layer
+
+  parent = @layers[layer].parent else return @emitted(layer, opening(seed))
+  @offspring(parent, layer, @history(seed, parent))
+}
+
+spec fn opening(seed: Int) -> Firing {
+  at_rest = Body { position: vec2(0.0, 0.0), velocity: vec2(0.0, 0.0) }
+  Firing { key: dice.branch(u64.wrap(seed), 0), parent: none, time: 0, body: at_rest }
+}
+
+spec fn Effect.offspring(self, parent: Size, child: Size, parents: [Birth]) -> [Birth] {
+  require parent < @layers.size, child < @layers.size
+
+  parents.flat_map(birth => @emitted(child, @layers[parent].fired_by(birth)))
+}
+
+// A particle fires its children when and where it dies.
+spec fn Layer.fired_by(self, birth: Birth) -> Firing {
+  Firing {
+    key: dice.roll(birth.id, :children),
+    parent: birth.id,
+    time: capped(birth.time + birth.life),
+    body: @emitter.body_at(birth, birth.life),
+  }
+}
+
+// Every birth that one firing of a layer makes.
+spec fn Effect.emitted(self, layer: Size, firing: Firing) -> [Birth] {
+  require layer < @layers.size
+
+  @layers[layer].sources.flat_map(source => @emitted_by(layer, firing, source))
+}
+
+spec fn Effect.emitted_by(self, layer: Size, firing: Firing, source: Source) -> [Birth] {
+  require layer < @layers.size
+
+  key = dice.branch(firing.key, source.key)
+  origin = Origin { layer, life: @layers[layer].emitter.life, firing, key }
+  origin.births(source.schedule, 0, source.schedule.born_before(endless))
+}
+
+// The particles whose serial numbers are from `first` until just before `end`.
+spec fn Origin.births(self, schedule: Schedule, first: Int, end: Int) -> [Birth] {
+  range_list(first, end).map(serial => @nth(schedule, serial))
+}
+
+spec fn Origin.nth(self, schedule: Schedule, serial: Int) -> Birth {
+  id = dice.branch(@key, u64.wrap(serial))
+  Birth {
+    id,
+    layer: @layer,
+    firing: @firing,
+    time: capped(@firing.time + schedule.due(serial)),
+    life: dice.between(dice.roll(id, :life), @life.low.micros(), @life.high.micros()),
+  }
+}
+
+// Fits a time into a Length. No Duration reaches `endless`, so no query can see what's put there.
+spec fn capped(time: Int) -> Length { max(0, min(time, endless)) }
+
+// The births from `from` until just before `to`.
+spec fn born_during(births: [Birth], from: Int, to: Int) -> [Birth] {
+  births.filter(birth => from <= birth.time < to)
+}
