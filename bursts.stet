@@ -6,12 +6,12 @@
 pub module
 
 part emitter, curve, checking, layer, search, gaps, collectors, flight, history
-part proofs/lineage
+part proofs/lineage, proofs/gaps
 
 import vectors { Vec2, vec2 }
 import ./core/dice
 import ./core/motion { Body }
-import ./core/schedule { Length, Schedule, Serial, Serials, endless }
+import ./core/schedule { Length, Schedule, Serial, Serials, endless, serials_are_in_order }
 import ./core/shortlist { Entry, Shortlist }
 
 // A tier has the indexes of the layers that share a priority. The highest priority comes first.

@@ -5,6 +5,9 @@ part of bursts
 
 // Returns a time before which no birth of the first generation is useful, counting from `from`.
 fn Effect.next_useful_birth(self, lineage: [Generation], from: Length) -> Length {
+  proved require @is_lineage(lineage)
+  claim result >= from
+  claim every time in from..result { @is_useless_birth(lineage, time) }
   claim terminates
   decreases (lineage.size, 0)
 
@@ -22,22 +25,57 @@ fn Effect.next_useful_birth(self, lineage: [Generation], from: Length) -> Length
 
 // Returns a time before which no firing of the first generation is useful, counting from `from`.
 fn Effect.next_useful_firing(self, lineage: [Generation], from: Length) -> Length {
+  proved require @is_lineage(lineage)
+  claim result >= from
+  claim every time in from..result { @is_useless_firing(lineage, time) }
+  decreases (lineage.size, 2)
+
+  sources = @layers[lineage[0].layer].sources
+  var earliest: Length = endless
+  for at, source in sources {
+    invariant earliest >= from
+    invariant every time in from..earliest {
+      every earlier in sources[..at] { @is_useless_source(lineage, earlier.schedule, time) }
+    }
+
+    earliest = min(earliest, @next_useful_start(lineage, source.schedule, from))
+    if earliest == from { return from }
+  }
+
+  earliest
+}
+
+// Does the same for one of that generation's rates or bursts.
+fn Effect.next_useful_start(
+  self,
+  lineage: [Generation],
+  schedule: Schedule,
+  from: Length,
+) -> Length {
+  proved require @is_lineage(lineage)
+  claim result >= from
+  claim every time in from..result { @is_useless_source(lineage, schedule, time) }
   decreases (lineage.size, 1)
 
-  Generation { layer, span } = lineage[0]
-  var earliest: Length = endless
-  for source in @layers[layer].sources {
-    serials = source.schedule.born_in(0, span.to - from)
-    var serial = serials.first
-    while serial < serials.end {
-      useful = @next_useful_birth(lineage, from + serials.birth_time(serial))
-      if useful >= span.to { break }
-
-      // Of the births that come by then, the last needs the firing to be put off least.
-      serial = source.schedule.born_before(useful - from + 1)
-      earliest = min(earliest, useful - serials.birth_time(serial - 1))
-      if earliest == from { return from }
+  span = lineage[0].span
+  serials = schedule.born_in(0, span.to - from)
+  var serial = serials.first, earliest: Length = endless
+  while serial < serials.end and earliest > from {
+    invariant earliest >= from and serial >= serials.first
+    invariant every time in from..earliest {
+      every earlier: Serial {
+        if earlier < serial { @is_useless_birth(lineage, time + schedule.due(earlier)) }
+      }
     }
+
+    useful = @next_useful_birth(lineage, from + serials.birth_time(serial))
+    proof serials_are_in_order(schedule, serial)
+    if useful >= span.to { break }
+
+    // Of the births that come by then, the last needs the firing to be put off least.
+    serial = schedule.born_before(useful - from + 1)
+    proof serials_are_in_order(schedule, serial - 1)
+    earliest = min(earliest, useful - serials.birth_time(serial - 1))
   }
 
   earliest

@@ -155,6 +155,7 @@ fn Effect.descend(
   firing: Firing,
   edit collector: any Collector,
 ) -> Bool {
+  proved require @is_lineage(lineage)
   claim terminates
   decreases (lineage.size, 1)
 
@@ -177,6 +178,7 @@ fn Effect.descend(
 
 // Does the same for one run of the first generation.
 fn Effect.follow(self, lineage: [Generation], run: Run, edit collector: any Collector) -> Bool {
+  proved require @is_lineage(lineage)
   decreases (lineage.size, 0)
 
   Serials { schedule, first, end } = run.serials

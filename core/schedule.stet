@@ -95,3 +95,13 @@ pub proof fn each_period_has_its_count(schedule: Schedule, from: Micros) {
   spec born = schedule.born_in(from, from + schedule.period)
   claim born.end - born.first == schedule.count
 }
+
+pub proof fn serials_are_in_order(schedule: Schedule, one: Serial) {
+  claim every other: Serial {
+    if other <= one {
+      schedule.start <= schedule.due(other) <= schedule.due(one)
+    } else {
+      schedule.due(one) <= schedule.due(other)
+    }
+  }
+}
