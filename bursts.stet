@@ -5,8 +5,8 @@
 
 pub module
 
-part emitter, curve, checking, layer, search, gaps, collectors, flight, history
-part proofs/lineage, proofs/gaps
+part emitter, curve, checking, layer, search, gaps, collectors, flight, history, laws
+part proofs/lineage, proofs/gaps, proofs/search
 
 import vectors { Vec2, vec2 }
 import ./core/dice
@@ -94,6 +94,9 @@ pub fn Effect.births(self, seed: Int, from: Duration, to: Duration) -> List<Part
 // Says how many particles `births` would return, without making them.
 pub fn Effect.count_births(self, seed: Int, from: Duration, to: Duration) -> Int
     fails TooManyToCount uses nothing {
+  spec count = born_during(@all_births(seed), from.micros(), to.micros()).size
+  claim if count <= Int.max_value() { succeeds and result == count } else { fails }
+
   var counting = Counting {}
   @search_all(seed, Span.new(from.micros(), to.micros()), edit counting)
   counting.total else fail TooManyToCount {}

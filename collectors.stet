@@ -4,7 +4,11 @@ part of bursts
 // The search takes one of these in place of a closure, since a proof can't follow a closure through
 // a recursion.
 trait Collector {
+  // Says that this is what comes of adding some births to an earlier collector, in order.
+  spec has_added(self, earlier: Self, births: [Birth]) -> Bool
+
   add(edit self, run: Run)
+    claim @has_added(old self, run.births())
 
   // The search stops once this is true.
   has_enough(self) -> Bool { false }
@@ -14,8 +18,16 @@ trait Collector {
 type Listing { births: List<Birth> = [] }
 
 Listing is Collector {
+  spec fn has_added(self, earlier: Listing, births: [Birth]) -> Bool {
+    identical(@births, earlier.births + births)
+  }
+
   fn add(edit self, run: Run) {
-    for serial in run.serials.first..run.serials.end { @births.push(run.birth(serial)) }
+    for serial in run.serials.first..run.serials.end {
+      invariant identical(@births, old @births + run.births()[..serial - run.serials.first])
+
+      @births.push(run.birth(serial))
+    }
   }
 }
 
@@ -23,6 +35,12 @@ Listing is Collector {
 type Counting { total: Int? = 0 }
 
 Counting is Collector {
+  spec fn has_added(self, earlier: Counting, births: [Birth]) -> Bool {
+    before = earlier.total else return @total is none
+    sum = before + births.size
+    if @total is some(total) { total == sum } else { sum > Int.max_value() }
+  }
+
   fn add(edit self, run: Run) {
     total = @total else return
     @total = Int.of(i128(total) + run.serials.end - run.serials.first)
@@ -36,6 +54,10 @@ Counting is Collector {
 type Thinning { now: Int, shortlist: Shortlist<Birth> }
 
 Thinning is Collector {
+  spec fn has_added(self, earlier: Thinning, _births: [Birth]) -> Bool {
+    @shortlist.budget == earlier.shortlist.budget
+  }
+
   fn add(edit self, run: Run) {
     now = @now
     for serial in run.serials.first..run.serials.end {

@@ -3,6 +3,19 @@
 // It shares only the dice and the motion with the code, and must stay apart from the rest.
 part of bursts
 
+// Every birth of the effect, a layer at a time.
+spec fn Effect.all_births(self, seed: Int) -> [Birth] { @first_histories(seed, @layers.size) }
+
+spec fn Effect.first_histories(self, seed: Int, layers: Int) -> [Birth] {
+  require layers <= @layers.size
+
+  if layers <= 0 {
+    []
+  } else {
+    @first_histories(seed, layers - 1) + @history(seed, layers - 1)
+  }
+}
+
 // Every birth of one layer. A child layer fires once for each death in its parent layer.
 spec fn Effect.history(self, seed: Int, layer: Size) -> [Birth] {
   require layer < @layers.size

@@ -23,6 +23,8 @@ type Run { origin: Origin, serials: Serials }
 fn Run.id(self, serial: i128) -> u64 { dice.branch(@origin.key, u64.wrap(serial)) }
 
 fn Run.birth(self, serial: i128) -> Birth {
+  claim identical(result, @origin.nth(@serials.schedule, serial))
+
   Origin { layer, life, firing, .. } = @origin
   id = @id(serial)
   Birth {
@@ -80,7 +82,16 @@ fn Effect.living(self, seed: Int, tier: [Size], now: Int, budget: Size) -> List<
 }
 
 fn Effect.search_all(self, seed: Int, span: Span, edit collector: any Collector) {
-  for index in 0..@layers.size { @search(seed, index, span, edit collector) }
+  claim collector.has_added(old collector, born_during(@all_births(seed), span.from, span.to))
+
+  for index in 0..@layers.size {
+    invariant collector.has_added(
+      old collector,
+      born_during(@first_histories(seed, index), span.from, span.to),
+    )
+
+    @search(seed, index, span, edit collector)
+  }
 }
 
 // A layer, and the span in which its births matter.
@@ -88,6 +99,9 @@ type Generation { layer: Size, span: Span }
 
 // Collects all of one layer's births in a span, a run at a time.
 fn Effect.search(self, seed: Int, layer: Size, span: Span, edit collector: any Collector) {
+  require layer < @layers.size
+  claim collector.has_added(old collector, born_during(@history(seed, layer), span.from, span.to))
+
   lineage = @lineage(layer, span) else return
   at_rest = Body { position: Vec2.zero(), velocity: Vec2.zero() }
   start = Firing { key: dice.branch(u64.wrap(seed), 0), parent: none, time: 0, body: at_rest }
@@ -156,13 +170,20 @@ fn Effect.descend(
   edit collector: any Collector,
 ) -> Bool {
   proved require @is_lineage(lineage)
+  claim collector.has_added(
+    old collector,
+    @descendants(lineage, lineage[0].wanted(@emitted(lineage[0].layer, firing))),
+  )
   claim terminates
   decreases (lineage.size, 1)
 
   Generation { layer: index, span } = lineage[0]
   layer = @layers[index]
+  proof @no_births_no_descendants(lineage, lineage[0].wanted([]))
   var has_found = false
-  for source in layer.sources {
+  for at, source in layer.sources {
+    invariant collector.has_added(old collector, @descended(lineage, firing, layer.sources[..at]))
+
     key = dice.branch(firing.key, source.key)
     run = Run {
       origin: Origin { layer: index, life: layer.emitter.life, firing, key },
@@ -171,6 +192,11 @@ fn Effect.descend(
 
     // allow(deep-input): This goes only as deep as the caller has nested its emitters.
     if @follow(lineage, run, edit collector) { has_found = true }
+
+    proof {
+      run.is_all_of_span(span)
+      @descended_one_more(lineage, firing, layer.sources, at)
+    }
   }
 
   has_found
@@ -178,7 +204,8 @@ fn Effect.descend(
 
 // Does the same for one run of the first generation.
 fn Effect.follow(self, lineage: [Generation], run: Run, edit collector: any Collector) -> Bool {
-  proved require @is_lineage(lineage)
+  proved require @is_lineage(lineage), @is_wanted(lineage[0], run)
+  claim collector.has_added(old collector, @descendants(lineage, run.births()))
   decreases (lineage.size, 0)
 
   Serials { schedule, first, end } = run.serials
@@ -188,23 +215,38 @@ fn Effect.follow(self, lineage: [Generation], run: Run, edit collector: any Coll
   }
 
   layer = @layers[lineage[0].layer]
+  proof @no_births_no_descendants(lineage, run.origin.births(schedule, first, first))
   var serial = first, has_found = false
   while serial < end and not collector.has_enough() {
+    invariant first <= serial <= end
+    invariant collector.has_added(old collector, @followed(lineage, run, serial))
+
     birth = run.birth(serial)
+    is_hit = @descend(lineage[1..], layer.death(birth), edit collector)
+    proof {
+      @followed_one_more(lineage, run, serial)
+      serials_are_in_order(schedule, serial)
+    }
+
     serial += 1
-    if @descend(lineage[1..], layer.death(birth), edit collector) {
+    if is_hit {
       has_found = true
     } else {
       // Looking ahead only after a miss keeps it from slowing a busy effect.
       useful = @next_useful_birth(lineage, birth.time)
-      serial = max(serial, schedule.born_before(useful - birth.firing.time))
+      next = schedule.born_before(useful - birth.firing.time).clamp(serial, end)
+      proof @followed_over_gap(lineage, run, serial, next)
+      serial = next
     }
   }
 
+  proof @followed_further(lineage, run, serial, end)
   has_found
 }
 
 fn Layer.death(self, birth: Birth) -> Firing {
+  claim identical(result, @fired_by(birth))
+
   Firing {
     key: dice.roll(birth.id, :children),
     parent: birth.id,

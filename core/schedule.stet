@@ -28,6 +28,7 @@ pub type Serials {
   pub readonly first: Serial,
   pub readonly end: Serial,
 }
+  claim @first <= @end
   claim every serial: Serial {
     if serial < @end { @schedule.due(serial) < @schedule.end }
   }

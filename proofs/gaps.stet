@@ -37,3 +37,70 @@ spec fn Effect.is_useless_source(
     schedule.due(serial) >= schedule.end or @is_useless_birth(lineage, time + schedule.due(serial))
   }
 }
+
+// Says that these are births that the first generation wants, and that they're all useless.
+spec fn Effect.are_useless(self, lineage: [Generation], births: [Birth]) -> Bool {
+  require @is_lineage(lineage)
+
+  Generation { layer, span } = lineage[0]
+  every birth in births {
+    span.from <= birth.time < span.to
+      and @layers[layer].allows(birth)
+      and @is_useless_birth(lineage, birth.time)
+  }
+}
+
+proof fn Effect.useless_births_have_no_descendants(self, lineage: [Generation], births: [Birth]) {
+  require @is_lineage(lineage), @are_useless(lineage, births)
+  decreases lineage.size
+  claim @descendants(lineage, births).size == 0
+
+  if lineage.size > 1 {
+    parent = lineage[0].layer
+    child = lineage[1]
+    prove every birth in births {
+      @are_useless(
+        lineage[1..],
+        child.wanted(@emitted(child.layer, @layers[parent].fired_by(birth))),
+      )
+    } by {
+      prove @is_useless_firing(lineage[1..], birth.time + birth.life)
+      @useless_firing_emits_useless_births(lineage[1..], @layers[parent].fired_by(birth))
+    }
+
+    @useless_births_have_no_descendants(
+      lineage[1..],
+      child.wanted(@offspring(parent, child.layer, births)),
+    )
+  } else {
+    prove births.size == 0 or not @is_useless_birth(lineage, births[0].time)
+  }
+}
+
+proof fn Effect.useless_firing_emits_useless_births(self, lineage: [Generation], firing: Firing) {
+  require @is_lineage(lineage)
+  require firing.time == endless or @is_useless_firing(lineage, firing.time)
+  claim @are_useless(lineage, lineage[0].wanted(@emitted(lineage[0].layer, firing)))
+
+  layer = lineage[0].layer
+  @emitted_on_schedule(layer, firing)
+  prove every birth in lineage[0].wanted(@emitted(layer, firing)) {
+    @is_useless_birth(lineage, birth.time)
+  } by {
+    prove every source in @layers[layer].sources { not is_due(birth, firing, source.schedule) } by {
+      @useless_source_has_useless_births(lineage, source.schedule, firing, birth)
+    }
+  }
+}
+
+proof fn Effect.useless_source_has_useless_births(
+  self,
+  lineage: [Generation],
+  schedule: Schedule,
+  firing: Firing,
+  birth: Birth,
+) {
+  require @is_lineage(lineage), is_due(birth, firing, schedule)
+  require firing.time == endless or @is_useless_source(lineage, schedule, firing.time)
+  claim @is_useless_birth(lineage, birth.time)
+}
