@@ -11,6 +11,7 @@ part proofs/lineage, proofs/gaps, proofs/search
 import vectors { Vec2, vec2 }
 import ./core/dice
 import ./core/motion { Body }
+import ./core/ordering
 import ./core/schedule { Length, Schedule, Serial, Serials, endless, serials_are_in_order }
 import ./core/shortlist { Entry, Shortlist }
 
@@ -83,12 +84,12 @@ pub fn Effect.particles_at(
 // span that runs backward has no births.
 pub fn Effect.births(self, seed: Int, from: Duration, to: Duration) -> List<Particle<Look>>
     uses nothing {
-  var listing = Listing {}
-  @search_all(seed, Span.new(from.micros(), to.micros()), edit listing)
+  claim identical(
+    result,
+    @listed(seed, from.micros(), to.micros()).map(birth => @particle(birth, age: 0)),
+  )
 
-  var births = take listing.births
-  births.sort_by(birth => (birth.time, birth.id))
-  births.map(birth => @particle(birth, age: 0))
+  @sorted_births(seed, from, to).map(birth => @particle(birth, age: 0))
 }
 
 // Says how many particles `births` would return, without making them.

@@ -84,3 +84,10 @@ spec fn capped(time: Int) -> Length { max(0, min(time, endless)) }
 spec fn born_during(births: [Birth], from: Int, to: Int) -> [Birth] {
   births.filter(birth => from <= birth.time < to)
 }
+
+// The births that `births` has to list.
+spec fn Effect.listed(self, seed: Int, from: Int, to: Int) -> [Birth] {
+  ordering.ordered(born_during(@all_births(seed), from, to), time_then_id)
+}
+
+spec fn time_then_id(birth: Birth) -> Int { birth.time * (1 << 64) + birth.id }

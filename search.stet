@@ -81,6 +81,28 @@ fn Effect.living(self, seed: Int, tier: [Size], now: Int, budget: Size) -> List<
   thinning.shortlist.finish()
 }
 
+fn Effect.sorted_births(self, seed: Int, from: Duration, to: Duration) -> List<Birth> {
+  claim identical(result, @listed(seed, from.micros(), to.micros()))
+
+  var listing = Listing {}
+  @search_all(seed, Span.new(from.micros(), to.micros()), edit listing)
+
+  var births = take listing.births
+  spec found = births
+  births.sort_by(birth => (birth.time, birth.id))
+  proof {
+    nothing_is_born_before_zero(@all_births(seed), from.micros(), to.micros())
+    ordering.stable_sort_is_ordered(
+      births,
+      found,
+      (a, b) => (a.time, a.id) < (b.time, b.id),
+      time_then_id,
+    )
+  }
+
+  births
+}
+
 fn Effect.search_all(self, seed: Int, span: Span, edit collector: any Collector) {
   claim collector.has_added(old collector, born_during(@all_births(seed), span.from, span.to))
 

@@ -150,3 +150,7 @@ proof fn Effect.descended_one_more(
   earlier = sources[..at].flat_map(source => @emitted_by(lineage[0].layer, firing, source))
   @descendants_join(lineage, lineage[0].wanted(earlier), next)
 }
+
+proof fn nothing_is_born_before_zero(births: [Birth], from: Int, to: Int) {
+  claim identical(born_during(births, max(from, 0), max(to, 0)), born_during(births, from, to))
+}

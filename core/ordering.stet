@@ -1,0 +1,104 @@
+// What a stable sort gives, for claims to use. Ids can tie, however seldom, so the laws about lists
+// of particles have to know which of two would come first.
+
+// Sorts by a key, keeping the items that tie in the order that they had.
+pub spec fn ordered<T: Exact>(items: [T], key: fn(T) -> Int) -> [T] {
+  claim result.size == items.size
+
+  last = items.last() else return []
+  inserted(ordered(items[..items.size - 1], key), last, key)
+}
+
+// Adds an item to a sorted list, after any that it ties with.
+pub spec fn inserted<T: Exact>(items: [T], item: T, key: fn(T) -> Int) -> [T] {
+  at = place_of(items, key(item), key)
+  items[..at] + [item] + items[at..]
+}
+
+pub spec fn place_of<T: Exact>(items: [T], limit: Int, key: fn(T) -> Int) -> Int {
+  items.count(item => key(item) <= limit)
+}
+
+pub spec fn is_ordered<T: Exact>(items: [T], key: fn(T) -> Int) -> Bool {
+  items.sorted((a, b) => key(a) < key(b))
+}
+
+pub proof fn low_keys_come_first<T: Exact>(items: [T], limit: Int, key: fn(T) -> Int) {
+  require is_ordered(items, key)
+  claim every i in 0..items.size {
+    (key(items[i]) <= limit) == (i < place_of(items, limit, key))
+  }
+}
+
+pub proof fn ordering_sorts<T: Exact>(items: [T], key: fn(T) -> Int) {
+  claim is_ordered(ordered(items, key), key)
+  claim is_permutation(ordered(items, key), items)
+
+  if items.last() is some(last) {
+    earlier = items[..items.size - 1]
+    ordering_sorts(earlier, key)
+    low_keys_come_first(ordered(earlier, key), key(last), key)
+  }
+}
+
+// The index that each item of `ordered` came from.
+spec fn origins<T: Exact>(items: [T], key: fn(T) -> Int) -> [Int] {
+  claim result.size == items.size
+
+  last = items.last() else return []
+  earlier = items[..items.size - 1]
+  at = place_of(ordered(earlier, key), key(last), key)
+  origins(earlier, key)[..at] + [earlier.size] + origins(earlier, key)[at..]
+}
+
+proof fn ordering_is_stable<T: Exact>(items: [T], key: fn(T) -> Int) {
+  spec sorted = ordered(items, key)
+  spec from = origins(items, key)
+
+  claim every i in 0..items.size {
+    0 <= from[i] < items.size and identical(sorted[i], items[from[i]])
+  }
+
+  claim every index in 0..items.size { from.count_of(index) == 1 }
+  claim every j in 0..items.size {
+    every i in 0..j { from[i] < from[j] or key(sorted[i]) < key(sorted[j]) }
+  }
+
+  if items.last() is some(last) {
+    earlier = items[..items.size - 1]
+    ordering_is_stable(earlier, key)
+    ordering_sorts(earlier, key)
+    low_keys_come_first(ordered(earlier, key), key(last), key)
+    prove origins(earlier, key).count_of(earlier.size) == 0
+  }
+}
+
+// Ties one of std's sorts to `ordered`.
+pub proof fn stable_sort_is_ordered<T: Exact>(
+  sorted: [T],
+  items: [T],
+  before: fn(T, T) -> Bool,
+  key: fn(T) -> Int,
+) {
+  require sorted.sorted(before), keeps_ties(sorted, items, before)
+  require every a in items {
+    every b in items { before(a, b) == (key(a) < key(b)) }
+  }
+
+  claim identical(sorted, ordered(items, key))
+
+  ordering_sorts(items, key)
+  ordering_is_stable(items, key)
+  keeps_ties_by_indexes(ordered(items, key), items, origins(items, key), before)
+  stable_sorts_agree(sorted, ordered(items, key), items, before)
+}
+
+pub proof fn inserts_on_the_left<T: Exact>(left: [T], right: [T], item: T, key: fn(T) -> Int) {
+  require every other in right { key(item) < key(other) }
+  claim identical(inserted(left + right, item, key), inserted(left, item, key) + right)
+}
+
+pub proof fn inserts_on_the_right<T: Exact>(left: [T], right: [T], item: T, key: fn(T) -> Int) {
+  require every other in left { key(other) <= key(item) }
+  claim identical(inserted(left + right, item, key), left + inserted(right, item, key))
+}
