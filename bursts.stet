@@ -6,14 +6,14 @@
 pub module
 
 part emitter, curve, checking, layer, search, gaps, collectors, flight, history, laws
-part proofs/lineage, proofs/gaps, proofs/search
+part proofs/lineage, proofs/gaps, proofs/search, proofs/thinning
 
 import vectors { Vec2, vec2 }
 import ./core/dice
 import ./core/motion { Body }
 import ./core/ordering
 import ./core/schedule { Length, Schedule, Serial, Serials, endless, serials_are_in_order }
-import ./core/shortlist { Entry, Shortlist }
+import ./core/shortlist { Entry, Shortlist, by_rank }
 
 // A tier has the indexes of the layers that share a priority. The highest priority comes first.
 pub type Effect<Look: Owned> { layers: List<Layer<Look>>, tiers: List<List<Size>> }
@@ -64,14 +64,35 @@ pub fn Effect.particles_at(
   time: Duration,
   budget: Size? = none,
 ) -> List<Particle<Look>> uses nothing {
+  spec shown = @shown(seed, @tiers, time.micros())
   claim if budget is some(limit) { result.size <= limit }
+  claim result.size == min(shown.size, budget else shown.size)
+  claim every i, particle in result {
+    identical(particle, @particle(shown[i], time.micros() - shown[i].time))
+  }
 
   now = time.micros()
   limit = budget else Size.largest()
   var particles = List<Particle<Look>>()
-  for tier in @tiers {
+  for at, tier in @tiers {
+    invariant particles.size == min(limit, @shown(seed, @tiers[..at], now).size)
+    invariant particles.size <= shown.size
+    invariant every k, particle in particles {
+      identical(particle, @particle(shown[k], now - shown[k].time))
+    }
+
+    proof @shown_in_tiers(seed, now, at)
     if particles.size == limit { break }
-    for entry in @living(seed, tier, now, limit - particles.size) {
+
+    spec start = particles.size
+    entries = @living(seed, tier, now, limit - particles.size)
+    prove every i, entry in entries { identical(entry.item, shown[start + i]) }
+    for i, entry in entries {
+      invariant particles.size == start + i
+      invariant every k, particle in particles {
+        identical(particle, @particle(shown[k], now - shown[k].time))
+      }
+
       particles.push(@particle(entry.item, now - entry.item.time))
     }
   }

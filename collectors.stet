@@ -51,21 +51,39 @@ Counting is Collector {
 
 // Keeps the living particles that have the lowest ids. Ids are random, so those are a fair sample,
 // and ids never change, so it's mostly the same sample from one frame to the next.
-type Thinning { now: Int, shortlist: Shortlist<Birth> }
+type Thinning {
+  now: Int,
+  shortlist: Shortlist<Birth>,
+  seen: ProofOnly<List<Birth>> = proof_only([]),
+}
+  claim identical(@shortlist.kept(), lowest_living(@seen, @now, @shortlist.budget))
 
 Thinning is Collector {
-  spec fn has_added(self, earlier: Thinning, _births: [Birth]) -> Bool {
-    @shortlist.budget == earlier.shortlist.budget
+  spec fn has_added(self, earlier: Thinning, births: [Birth]) -> Bool {
+    @now == earlier.now
+      and @shortlist.budget == earlier.shortlist.budget
+      and identical(@seen, earlier.seen + births)
   }
 
   fn add(edit self, run: Run) {
-    now = @now
     for serial in run.serials.first..run.serials.end {
-      @shortlist.offer(rank_of(run.id(serial)), () => {
-        birth = run.birth(serial)
-        if birth.is_alive_at(now) { birth } else { none }
-      })
+      spec done = @seen + run.births()[..serial - run.serials.first]
+
+      invariant @shortlist.budget == old @shortlist.budget
+      invariant identical(@shortlist.kept(), lowest_living(done, @now, @shortlist.budget))
+
+      spec next = run.origin.nth(run.serials.schedule, serial)
+      proof lowest_living_of_one_more(done, next, @now, @shortlist.budget)
+      prove identical(@seen + run.births()[..serial + 1 - run.serials.first], done + [next])
+
+      rank = rank_of(run.id(serial))
+      if not @shortlist.could_keep(rank) { continue }
+
+      birth = run.birth(serial)
+      if birth.is_alive_at(@now) { @shortlist.add(Entry { rank, item: birth }) }
     }
+
+    @seen = proof_only(@seen + run.births())
   }
 }
 

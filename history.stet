@@ -91,3 +91,22 @@ spec fn Effect.listed(self, seed: Int, from: Int, to: Int) -> [Birth] {
 }
 
 spec fn time_then_id(birth: Birth) -> Int { birth.time * (1 << 64) + birth.id }
+
+// The living particles of some tiers, in the order that `particles_at` has to list them.
+spec fn Effect.shown(self, seed: Int, tiers: [List<Size>], now: Int) -> [Birth] {
+  tiers.flat_map(tier => @shown_of(seed, tier, now))
+}
+
+spec fn Effect.shown_of(self, seed: Int, tier: [Size], now: Int) -> [Birth] {
+  ordering.ordered(alive_at(@histories(seed, tier), now), by_id)
+}
+
+spec fn Effect.histories(self, seed: Int, layers: [Size]) -> [Birth] {
+  layers.flat_map(layer => if layer < @layers.size { @history(seed, layer) } else { [] })
+}
+
+spec fn alive_at(births: [Birth], now: Int) -> [Birth] {
+  births.filter(birth => birth.time <= now < birth.time + birth.life)
+}
+
+spec fn by_id(birth: Birth) -> Int { birth.id }

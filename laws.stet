@@ -1,6 +1,22 @@
 // The spec's promises about several calls, for any effect, seed and times.
 part of bursts
 
+// A budget is filled if it can be, and keeps the very particles that start a larger budget's list.
+// `larger` may be none, for no budget at all.
+pub proof fn Effect.larger_budgets_only_add(
+  self,
+  seed: Int,
+  time: Duration,
+  smaller: Size,
+  larger: Size?,
+) {
+  require smaller <= (larger else smaller)
+  claim if @particles_at(seed, time, smaller) returns few
+      and @particles_at(seed, time, larger) returns many {
+    few.size == min(smaller, many.size) and few.is_prefix_of(many)
+  }
+}
+
 // The lists for two adjoining spans join to make the list for both, down to the last field.
 pub proof fn Effect.births_add_up(self, seed: Int, from: Duration, middle: Duration, to: Duration) {
   require from <= middle <= to

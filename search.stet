@@ -71,13 +71,19 @@ fn births_of_parents(span: Span, life: Range<Duration>, active: Span) -> Span {
 
 // Finds the living particles of some layers that have the lowest ids.
 fn Effect.living(self, seed: Int, tier: [Size], now: Int, budget: Size) -> List<Entry<Birth>> {
-  claim result.size <= budget
+  claim identical(result.map(entry => entry.item), @shown_of(seed, tier, now).first_items(budget))
 
   var thinning = Thinning { now, shortlist: Shortlist.new(budget) }
-  for index in tier {
-    @search(seed, index, births_alive_at(now, @layers[index].emitter.life), edit thinning)
+  for at, index in tier {
+    invariant thinning.now == now and thinning.shortlist.budget == budget
+    invariant identical(alive_at(thinning.seen, now), alive_at(@histories(seed, tier[..at]), now))
+
+    span = births_alive_at(now, @layers[index].emitter.life)
+    @search(seed, index, span, edit thinning)
+    proof @living_are_in_span(seed, index, now, span)
   }
 
+  proof lowest_living_are_by_id(thinning.seen, now, budget)
   thinning.shortlist.finish()
 }
 

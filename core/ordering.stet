@@ -9,6 +9,11 @@ pub spec fn ordered<T: Exact>(items: [T], key: fn(T) -> Int) -> [T] {
   inserted(ordered(items[..items.size - 1], key), last, key)
 }
 
+// The start of that list, with at most `count` items.
+pub spec fn lowest<T: Exact>(items: [T], count: Size, key: fn(T) -> Int) -> [T] {
+  ordered(items, key).first_items(count)
+}
+
 // Adds an item to a sorted list, after any that it ties with.
 pub spec fn inserted<T: Exact>(items: [T], item: T, key: fn(T) -> Int) -> [T] {
   at = place_of(items, key(item), key)
@@ -101,4 +106,65 @@ pub proof fn inserts_on_the_left<T: Exact>(left: [T], right: [T], item: T, key: 
 pub proof fn inserts_on_the_right<T: Exact>(left: [T], right: [T], item: T, key: fn(T) -> Int) {
   require every other in left { key(other) <= key(item) }
   claim identical(inserted(left + right, item, key), left + inserted(right, item, key))
+}
+
+pub proof fn ordering_twice_changes_nothing<T: Exact>(items: [T], key: fn(T) -> Int) {
+  require is_ordered(items, key)
+  claim identical(ordered(items, key), items)
+
+  if items.last() is some(last) {
+    earlier = items[..items.size - 1]
+    ordering_twice_changes_nothing(earlier, key)
+    prove place_of(earlier, key(last), key) == earlier.size
+  }
+}
+
+// An item that has dropped out of the lowest can never come back.
+pub proof fn lowest_of_one_more<T: Exact>(items: [T], item: T, count: Size, key: fn(T) -> Int) {
+  claim identical(
+    lowest(items + [item], count, key),
+    inserted(lowest(items, count, key), item, key).first_items(count),
+  )
+
+  ordering_sorts(items, key)
+  low_keys_come_first(ordered(items, key), key(item), key)
+  low_keys_come_first(lowest(items, count, key), key(item), key)
+  prove place_of(lowest(items, count, key), key(item), key)
+    == min(count, place_of(ordered(items, key), key(item), key))
+  prove identical(ordered(items + [item], key), inserted(ordered(items, key), item, key))
+}
+
+pub proof fn lowest_are_under_limit<T: Exact>(
+  items: [T],
+  count: Size,
+  limit: Int,
+  key: fn(T) -> Int,
+) {
+  require place_of(items, limit, key) >= count
+  claim lowest(items, count, key).size == count
+  claim every item in lowest(items, count, key) { key(item) <= limit }
+
+  ordering_sorts(items, key)
+  low_keys_come_first(ordered(items, key), limit, key)
+}
+
+// Wrapping each item doesn't change the order, if the wrapped ones' keys compare in the same way.
+pub proof fn ordering_wrapped<T: Exact, U: Exact>(
+  items: [T],
+  key: fn(T) -> Int,
+  wrap: fn(T) -> U,
+  wrapped_key: fn(U) -> Int,
+  shift: Int,
+) {
+  require every item in items { wrapped_key(wrap(item)) == key(item) + shift }
+  claim identical(ordered(items.map(wrap), wrapped_key), ordered(items, key).map(wrap))
+
+  if items.last() is some(last) {
+    earlier = items[..items.size - 1]
+    ordering_wrapped(earlier, key, wrap, wrapped_key, shift)
+    ordering_sorts(earlier, key)
+    prove identical(items.map(wrap)[..earlier.size], earlier.map(wrap))
+    prove place_of(ordered(earlier, key).map(wrap), wrapped_key(wrap(last)), wrapped_key)
+      == place_of(ordered(earlier, key), key(last), key)
+  }
 }

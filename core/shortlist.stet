@@ -1,40 +1,47 @@
 // Picks the items with the lowest ranks from a stream, and holds at most about twice as many as
 // it's asked for.
+import ./ordering { inserted, lowest, place_of }
 
 pub data Entry<T: Plain> { rank: Int, item: T }
 
 // Once the budget has been filled, `cutoff` is a rank that's too high to be kept.
 pub type Shortlist<T: Plain> { pub readonly budget: Size, entries: List<Entry<T>>, cutoff: Int? }
-  claim if @cutoff is some(cutoff) { count_up_to(@entries, cutoff) >= @budget }
+  claim if @cutoff is some(cutoff) { place_of(@entries, cutoff, by_rank) >= @budget }
 
-pub spec fn count_up_to<T: Plain>(entries: [Entry<T>], limit: Int) -> Int {
-  entries.count(entry => entry.rank <= limit)
-}
+pub spec fn by_rank<T: Plain>(entry: Entry<T>) -> Int { entry.rank }
 
-// Says how many of the final items would rank no higher than `limit`, if no more were offered.
-pub spec fn Shortlist.kept_up_to(self, limit: Int) -> Int {
-  min(@budget, count_up_to(@entries, limit))
+// Says which entries would be chosen, if no more were added.
+pub spec fn Shortlist.kept(self) -> [Entry<T>] { lowest(@entries, @budget, by_rank) }
+
+// Says which would be chosen after one more.
+pub spec fn Shortlist.kept_with(self, entry: Entry<T>) -> [Entry<T>] {
+  inserted(@kept(), entry, by_rank).first_items(@budget)
 }
 
 pub fn Shortlist.new(budget: Size) -> Shortlist<T> {
-  claim result.budget == budget
-  claim every limit: Int { result.kept_up_to(limit) == 0 }
+  claim result.budget == budget and result.kept().size == 0
 
   Shortlist { budget, entries: [], cutoff: none }
 }
 
-// Calls `make` only if an item of this rank could still be kept. It may return none to withdraw.
-pub fn Shortlist.offer(edit self, rank: Int, make: pure fn() -> T?) {
-  claim @budget == old @budget
-  claim every limit: Int {
-    @kept_up_to(limit)
-      == min(@budget, (old self).kept_up_to(limit) + Int(rank <= limit and make() is not none))
+// If this is false, an item of that rank needn't be made, since adding it would change nothing.
+pub fn Shortlist.could_keep(self, rank: Int) -> Bool {
+  claim result or every item: T { identical(@kept_with(Entry { rank, item }), @kept()) }
+
+  cutoff = @cutoff else return true
+  proof if rank >= cutoff {
+    ordering.lowest_are_under_limit(@entries, @budget, cutoff, by_rank)
   }
 
-  if @cutoff is some(cutoff) and rank >= cutoff { return }
+  rank < cutoff
+}
 
-  item = make() else return
-  @entries.push(Entry { rank, item })
+pub fn Shortlist.add(edit self, entry: Entry<T>) {
+  claim @budget == old @budget
+  claim identical(@kept(), (old self).kept_with(entry))
+
+  proof ordering.lowest_of_one_more(@entries, entry, @budget, by_rank)
+  @entries.push(entry)
   if @entries.size > 2 * @budget {
     keep_lowest(edit @entries, @budget)
     @cutoff = @entries.last()?.rank else Int.min_value()
@@ -43,9 +50,7 @@ pub fn Shortlist.offer(edit self, rank: Int, make: pure fn() -> T?) {
 
 // Returns the chosen entries, from the lowest rank up. Of two that tie, the earlier comes first.
 pub fn Shortlist.finish(take self) -> List<Entry<T>> {
-  claim result.size <= old @budget
-  claim result.sorted((a, b) => a.rank < b.rank)
-  claim every limit: Int { count_up_to(result, limit) == (old self).kept_up_to(limit) }
+  claim identical(result, (old self).kept())
 
   var entries = take @entries
   keep_lowest(edit entries, @budget)
@@ -55,17 +60,11 @@ pub fn Shortlist.finish(take self) -> List<Entry<T>> {
 fn keep_lowest<T: Plain>(edit entries: List<Entry<T>>, budget: Size) {
   claim entries.size == min(budget, old entries.size)
   claim entries.sorted((a, b) => a.rank < b.rank)
-  claim every limit: Int {
-    count_up_to(entries, limit) == min(budget, count_up_to(old entries, limit))
-  }
+  claim identical(entries, lowest(old entries, budget, by_rank))
+  claim identical(entries, lowest(entries, budget, by_rank))
 
   entries.sort_by_int(entry => entry.rank)
+  proof ordering.stable_sort_is_ordered(entries, old entries, (a, b) => a.rank < b.rank, by_rank)
   entries.truncate(budget)
-}
-
-pub proof fn low_ranks_come_first<T: Plain>(entries: [Entry<T>], limit: Int) {
-  require entries.sorted((a, b) => a.rank < b.rank)
-  claim every i in 0..entries.size {
-    (entries[i].rank <= limit) == (i < count_up_to(entries, limit))
-  }
+  proof ordering.ordering_twice_changes_nothing(entries, by_rank)
 }

@@ -2,7 +2,7 @@ test "it keeps what sorting everything would, even with ties" (ranks: List<i8>, 
   room = Int(budget) % 12
   var shortlist = Shortlist<Int>.new(room)
   for index, rank in ranks {
-    shortlist.offer(rank, () => index)
+    if shortlist.could_keep(rank) { shortlist.add(Entry { rank, item: index }) }
     expect shortlist.entries.size <= 2 * room
   }
 
@@ -10,11 +10,17 @@ test "it keeps what sorting everything would, even with ties" (ranks: List<i8>, 
   expect shortlist.finish().map(entry => (entry.rank, entry.item)) == everything.first_items(room)
 }
 
-test "an item that's withdrawn takes no place" {
+test "an item that's only asked about takes no place" {
   var shortlist = Shortlist<Int>.new(2)
   for rank in reverse 0..20 {
-    shortlist.offer(rank, () => if rank % 5 == 0 { rank } else { none })
+    if shortlist.could_keep(rank) and rank % 5 == 0 { shortlist.add(Entry { rank, item: rank }) }
   }
 
   expect shortlist.finish().map(entry => entry.item) == [0, 5]
+}
+
+test "once it's full, it turns away the ranks that are too high" {
+  var shortlist = Shortlist<Int>.new(2)
+  for rank in 0..20 { shortlist.add(Entry { rank, item: rank }) }
+  expect shortlist.could_keep(0) and not shortlist.could_keep(1)
 }
