@@ -18,6 +18,7 @@ import ./core/shortlist { Entry, Shortlist, by_rank }
 // A tier has the indexes of the layers that share a priority. The highest priority comes first.
 pub type Effect<Look: Owned> { layers: List<Layer<Look>>, tiers: List<List<Size>> }
   claim parents_come_first(@layers)
+  claim are_tiers_of(@tiers, @layers)
 
 // One particle at one moment. It borrows its look from the Effect.
 pub data Particle<Look: Owned> {

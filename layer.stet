@@ -47,9 +47,40 @@ fn add_layers<Look: Owned>(
   }
 }
 
+// Each layer is in one tier, once, with those of its own priority and ahead of any that are lower.
+spec fn are_tiers_of<Look: Owned>(tiers: [List<Size>], layers: [Layer<Look>]) -> Bool {
+  (every tier in tiers {
+    tier.strictly_sorted((a, b) => a < b) and every index in tier { index < layers.size }
+  })
+    and (every index in 0..layers.size {
+      any tier in tiers { tier.has(index) }
+    })
+    and every i in 0..tiers.size {
+      every j in 0..tiers.size {
+        every a in tiers[i] {
+          every b in tiers[j] {
+            (i < j) == (layers[a].emitter.priority > layers[b].emitter.priority)
+          }
+        }
+      }
+    }
+}
+
 fn tiers_of<Look: Owned>(layers: [Layer<Look>]) -> List<List<Size>> {
+  claim are_tiers_of(result, layers)
+
   var by_priority = Map<Int, List<Size>>()
   for index, layer in layers {
+    invariant every priority, tier in by_priority {
+      tier.strictly_sorted((a, b) => a < b) and every earlier in tier {
+        earlier < index and layers[earlier].emitter.priority == priority
+      }
+    }
+
+    invariant every earlier in 0..index {
+      by_priority.get(layers[earlier].emitter.priority) is some(tier) and tier.has(earlier)
+    }
+
     by_priority.get_or_insert(layer.emitter.priority, []).push(index)
   }
 
