@@ -6,7 +6,7 @@
 pub module
 
 part emitter, curve, checking, layer, search, gaps, collectors, flight, history, laws
-part proofs/lineage, proofs/gaps, proofs/search, proofs/thinning
+part proofs/lineage, proofs/gaps, proofs/search, proofs/thinning, proofs/laws
 
 import vectors { Vec2, vec2 }
 import ./core/dice
@@ -72,12 +72,16 @@ pub fn Effect.particles_at(
     identical(particle, @particle(shown[i], time.micros() - shown[i].time))
   }
 
+  // Nothing is seen before its birth, or at or after its death.
+  claim every particle in result { particle.is_alive_at(time.micros()) }
+
   now = time.micros()
+  proof @shown_are_alive(seed, now)
   limit = budget else Size.largest()
   var particles = List<Particle<Look>>()
   for at, tier in @tiers {
     invariant particles.size == min(limit, @shown(seed, @tiers[..at], now).size)
-    invariant particles.size <= shown.size
+    invariant particles.size <= shown.size and every each in particles { each.is_alive_at(now) }
     invariant every k, particle in particles {
       identical(particle, @particle(shown[k], now - shown[k].time))
     }
@@ -89,7 +93,7 @@ pub fn Effect.particles_at(
     entries = @living(seed, tier, now, limit - particles.size)
     prove every i, entry in entries { identical(entry.item, shown[start + i]) }
     for i, entry in entries {
-      invariant particles.size == start + i
+      invariant particles.size == start + i and every each in particles { each.is_alive_at(now) }
       invariant every k, particle in particles {
         identical(particle, @particle(shown[k], now - shown[k].time))
       }
@@ -129,6 +133,10 @@ pub fn Effect.count_births(self, seed: Int, from: Duration, to: Duration) -> Int
 // the same at every moment, and each `channel` gives an unrelated one.
 pub fn Particle.random(self, channel: Int = 0) -> F64 {
   dice.fraction(dice.branch(dice.roll(@id, :custom), u64.wrap(channel)))
+}
+
+spec fn Particle.is_alive_at(self, now: Int) -> Bool {
+  0s <= @age < @life and @born.micros() + @age.micros() == now
 }
 
 fn Effect.particle(self, birth: Birth, age: Int) -> Particle<Look> {

@@ -46,31 +46,25 @@ pub proof fn Effect.counts_add_up(self, seed: Int, from: Duration, middle: Durat
   spans_share_births(@all_births(seed), from.micros(), middle.micros(), to.micros())
 }
 
-proof fn spans_share_births(births: [Birth], from: Int, middle: Int, to: Int) {
-  require from <= middle <= to
-  claim born_during(births, from, middle).size + born_during(births, middle, to).size
-    == born_during(births, from, to).size
-}
-
-proof fn sorted_spans_join(births: [Birth], from: Int, middle: Int, to: Int) {
-  require from <= middle <= to
-  claim identical(
-    ordering.ordered(born_during(births, from, middle), time_then_id)
-      + ordering.ordered(born_during(births, middle, to), time_then_id),
-    ordering.ordered(born_during(births, from, to), time_then_id),
-  )
-
-  if births.last() is some(last) {
-    earlier = births[..births.size - 1]
-    sorted_spans_join(earlier, from, middle, to)
-    ordering.ordering_sorts(born_during(earlier, from, middle), time_then_id)
-    ordering.ordering_sorts(born_during(earlier, middle, to), time_then_id)
-    early = ordering.ordered(born_during(earlier, from, middle), time_then_id)
-    late = ordering.ordered(born_during(earlier, middle, to), time_then_id)
-    if last.time < middle {
-      ordering.inserts_on_the_left(early, late, last, time_then_id)
-    } else {
-      ordering.inserts_on_the_right(early, late, last, time_then_id)
+// With no budget, a particle that was born is seen for all of its life, as the same particle.
+pub proof fn Effect.the_living_are_all_seen(
+  self,
+  seed: Int,
+  from: Duration,
+  to: Duration,
+  time: Duration,
+) {
+  claim if @births(seed, from, to) returns births and @particles_at(seed, time) returns seen {
+    every birth in births {
+      if birth.born.micros() <= time.micros() < birth.born.micros() + birth.life.micros() {
+        any particle in seen { is_same_particle(particle, birth) }
+      }
     }
   }
+
+  @listed_are_shown(seed, from.micros(), to.micros(), time.micros())
+}
+
+spec fn is_same_particle<Look: Owned>(a: Particle<Look>, b: Particle<Look>) -> Bool {
+  (a.id, a.parent, a.born, a.life) == (b.id, b.parent, b.born, b.life) and identical(a.look, b.look)
 }

@@ -1,0 +1,109 @@
+// The facts about histories that the laws rest on.
+part of bursts
+
+proof fn spans_share_births(births: [Birth], from: Int, middle: Int, to: Int) {
+  require from <= middle <= to
+  claim born_during(births, from, middle).size + born_during(births, middle, to).size
+    == born_during(births, from, to).size
+}
+
+proof fn sorted_spans_join(births: [Birth], from: Int, middle: Int, to: Int) {
+  require from <= middle <= to
+  claim identical(
+    ordering.ordered(born_during(births, from, middle), time_then_id)
+      + ordering.ordered(born_during(births, middle, to), time_then_id),
+    ordering.ordered(born_during(births, from, to), time_then_id),
+  )
+
+  if births.last() is some(last) {
+    earlier = births[..births.size - 1]
+    sorted_spans_join(earlier, from, middle, to)
+    ordering.ordering_sorts(born_during(earlier, from, middle), time_then_id)
+    ordering.ordering_sorts(born_during(earlier, middle, to), time_then_id)
+    early = ordering.ordered(born_during(earlier, from, middle), time_then_id)
+    late = ordering.ordered(born_during(earlier, middle, to), time_then_id)
+    if last.time < middle {
+      ordering.inserts_on_the_left(early, late, last, time_then_id)
+    } else {
+      ordering.inserts_on_the_right(early, late, last, time_then_id)
+    }
+  }
+}
+
+// Says that a particle is alive, and that a Duration can hold its life.
+spec fn can_be_shown(birth: Birth, now: Int) -> Bool {
+  birth.time <= now < birth.time + birth.life and birth.life <= 1 << 60
+}
+
+proof fn Effect.shown_are_alive(self, seed: Int, now: Int) {
+  claim every birth in @shown(seed, @tiers, now) { can_be_shown(birth, now) }
+
+  prove every layer in 0..@layers.size {
+    every birth in @history(seed, layer) { birth.life <= 1 << 60 }
+  } by {
+    @history_is_allowed(seed, layer)
+  }
+
+  prove every tier in @tiers {
+    every birth in @shown_of(seed, tier, now) { can_be_shown(birth, now) }
+  } by {
+    prove every other in @histories(seed, tier) { other.life <= 1 << 60 }
+    ordering.ordering_sorts(alive_at(@histories(seed, tier), now), by_id)
+  }
+}
+
+proof fn Effect.birth_is_in_a_history(self, seed: Int, layers: Int, birth: Birth) {
+  require layers <= @layers.size, @first_histories(seed, layers).count_of(birth) > 0
+  decreases layers
+  claim birth.layer < layers and @history(seed, birth.layer).count_of(birth) > 0
+
+  if layers > 0 {
+    @history_is_allowed(seed, layers - 1)
+    if @history(seed, layers - 1).count_of(birth) == 0 {
+      @birth_is_in_a_history(seed, layers - 1, birth)
+    }
+  }
+}
+
+proof fn Effect.living_birth_is_in_tier(self, seed: Int, tier: [Size], now: Int, birth: Birth) {
+  require birth.layer < @layers.size, @history(seed, birth.layer).count_of(birth) > 0
+  require tier.has(birth.layer), birth.time <= now < birth.time + birth.life
+  claim @shown_of(seed, tier, now).count_of(birth) > 0
+
+  if tier.find(birth.layer) is some(at) {
+    prove identical(
+      @histories(seed, tier),
+      @histories(seed, tier[..at]) + @history(seed, birth.layer) + @histories(seed, tier[at + 1..]),
+    )
+  }
+
+  prove alive_at(@histories(seed, tier), now).count_of(birth) > 0
+  ordering.ordering_sorts(alive_at(@histories(seed, tier), now), by_id)
+}
+
+proof fn Effect.living_birth_is_shown(self, seed: Int, now: Int, birth: Birth) {
+  require @all_births(seed).count_of(birth) > 0, birth.time <= now < birth.time + birth.life
+  claim @shown(seed, @tiers, now).count_of(birth) > 0
+
+  @birth_is_in_a_history(seed, @layers.size, birth)
+  if @tiers.find_where(tier => tier.has(birth.layer)) is some(at) {
+    @living_birth_is_in_tier(seed, @tiers[at], now, birth)
+    @shown_in_tiers(seed, now, at)
+  }
+}
+
+proof fn Effect.listed_are_shown(self, seed: Int, from: Int, to: Int, now: Int) {
+  claim every birth in @listed(seed, from, to) { from <= birth.time < to }
+  claim every birth in @listed(seed, from, to) {
+    if birth.time <= now < birth.time + birth.life {
+      any other in @shown(seed, @tiers, now) { identical(other, birth) }
+    }
+  }
+
+  ordering.ordering_sorts(born_during(@all_births(seed), from, to), time_then_id)
+  prove every birth in @listed(seed, from, to) {
+    if birth.time <= now < birth.time + birth.life { @shown(seed, @tiers, now).count_of(birth) > 0 }
+  } by {
+    @living_birth_is_shown(seed, now, birth)
+  }
+}
