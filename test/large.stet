@@ -1,6 +1,18 @@
 // Checks the three promises on an effect that's far larger than the tests' own, a year into it.
 import bursts { Burst, Effect, Emitter, Rate, between, exactly }
 
+// Billions of these parents have died by the thousandth hour, and a million of their children are
+// alive then.
+fn hourly_echoes() -> Effect<Int> {
+  echo = Emitter<Int> {
+    looks: [1],
+    life: exactly(1s),
+    bursts: [Burst { count: 1, repeat_every: 1h }],
+  }
+
+  Effect.new([Emitter { ..echo, bursts: [], rates: [Rate { count: 1000 }], on_death: [echo] }])
+}
+
 fn main() -> u8 {
   sparks = Emitter<Int> { looks: [1], life: between(1s, 3s), bursts: [Burst { count: 99 }] }
   shells = Emitter<Int> {
@@ -16,6 +28,7 @@ fn main() -> u8 {
   everything = effect.particles_at(1, now)
   births = effect.births(1, now, now + 1s)
   halves = effect.births(1, now, now + 333ms) + effect.births(1, now + 333ms, now + 1s)
+  echoes = hourly_echoes()
   checks = [
     ("about a million are alive", 990_000 < everything.size < 1_010_000),
     ("ids are distinct", Set.of(everything.map(particle => particle.id)).size == everything.size),
@@ -23,6 +36,7 @@ fn main() -> u8 {
     ("births add up", births.size == 500_000 and halves == births),
     ("a minute's births are counted", effect.count_births(1, now, now + 1m) == 30_000_000),
     ("the moment is unchanged", effect.particles_at(1, now) == everything),
+    ("quiet hours are skipped", echoes.particles_at(1, 1000h).size == 1_001_000),
   ]
 
   for (name, has_passed) in checks {
