@@ -230,7 +230,12 @@ fn Effect.descend(
   has_found
 }
 
-// Does the same for one run of the first generation.
+// Where the parents' lives vary, many can miss with no gap to jump. So after looking ahead in vain,
+// the search tries this many before it looks again.
+const pause_in_looking = 16
+
+// Does the same for one run of the first generation. It looks for a gap only after a parent has led
+// to nothing, so that a busy effect isn't slowed.
 fn Effect.follow(self, lineage: [Generation], run: Run, edit collector: any Collector) -> Bool {
   proved require @is_lineage(lineage), @is_wanted(lineage[0], run)
   claim collector.has_added(old collector, @descendants(lineage, run.births()))
@@ -244,7 +249,7 @@ fn Effect.follow(self, lineage: [Generation], run: Run, edit collector: any Coll
 
   layer = @layers[lineage[0].layer]
   proof @no_births_no_descendants(lineage, run.origin.births(schedule, first, first))
-  var serial = first, has_found = false
+  var serial = first, next_look = first, has_found = false
   while serial < end and not collector.has_enough() {
     invariant first <= serial <= end
     invariant collector.has_added(old collector, @followed(lineage, run, serial))
@@ -259,11 +264,11 @@ fn Effect.follow(self, lineage: [Generation], run: Run, edit collector: any Coll
     serial += 1
     if is_hit {
       has_found = true
-    } else {
-      // Looking ahead only after a miss keeps it from slowing a busy effect.
+    } else if next_look <= serial < end {
       useful = @next_useful_birth(lineage, birth.time)
       next = schedule.born_before(useful - birth.firing.time).clamp(serial, end)
       proof @followed_over_gap(lineage, run, serial, next)
+      if next == serial { next_look = serial + pause_in_looking }
       serial = next
     }
   }
