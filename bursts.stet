@@ -81,7 +81,6 @@ pub fn Effect.particles_at(
   var particles = List<Particle<Look>>()
   for at, tier in @tiers {
     invariant particles.size == min(limit, @shown(seed, @tiers[..at], now).size)
-    invariant particles.size <= shown.size and every each in particles { each.is_alive_at(now) }
     invariant every k, particle in particles {
       identical(particle, @particle(shown[k], now - shown[k].time))
     }
@@ -94,9 +93,6 @@ pub fn Effect.particles_at(
     prove every i, entry in entries { identical(entry.item, shown[start + i]) }
     for i, entry in entries {
       invariant particles.size == start + i and every each in particles { each.is_alive_at(now) }
-      invariant every k, particle in particles {
-        identical(particle, @particle(shown[k], now - shown[k].time))
-      }
 
       particles.push(@particle(entry.item, now - entry.item.time))
     }

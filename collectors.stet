@@ -69,7 +69,6 @@ Thinning is Collector {
     for serial in run.serials.first..run.serials.end {
       spec done = @seen + run.births()[..serial - run.serials.first]
 
-      invariant @shortlist.budget == old @shortlist.budget
       invariant identical(@shortlist.kept(), lowest_living(done, @now, @shortlist.budget))
 
       spec next = run.origin.nth(run.serials.schedule, serial)

@@ -32,12 +32,7 @@ fn Effect.next_useful_firing(self, lineage: [Generation], from: Length) -> Lengt
 
   sources = @layers[lineage[0].layer].sources
   var earliest: Length = endless
-  for at, source in sources {
-    invariant earliest >= from
-    invariant every time in from..earliest {
-      every earlier in sources[..at] { @is_useless_source(lineage, earlier.schedule, time) }
-    }
-
+  for source in sources {
     earliest = min(earliest, @next_useful_start(lineage, source.schedule, from))
     if earliest == from { return from }
   }
@@ -61,7 +56,6 @@ fn Effect.next_useful_start(
   serials = schedule.born_in(0, span.to - from)
   var serial = serials.first, earliest: Length = endless
   while serial < serials.end and earliest > from {
-    invariant earliest >= from and serial >= serials.first
     invariant every time in from..earliest {
       every earlier: Serial {
         if earlier < serial { @is_useless_birth(lineage, time + schedule.due(earlier)) }

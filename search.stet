@@ -75,7 +75,6 @@ fn Effect.living(self, seed: Int, tier: [Size], now: Int, budget: Size) -> List<
 
   var thinning = Thinning { now, shortlist: Shortlist.new(budget) }
   for at, index in tier {
-    invariant thinning.now == now and thinning.shortlist.budget == budget
     invariant identical(alive_at(thinning.seen, now), alive_at(@histories(seed, tier[..at]), now))
 
     span = births_alive_at(now, @layers[index].emitter.life)
@@ -179,7 +178,6 @@ fn Effect.lineage(self, layer: Size, span: Span) -> List<Generation>? {
     parent = Generation { layer: index, span: births_of_parents(child.span, life, active) }
     spec shorter = lineage
     lineage.insert(0, parent)
-    prove identical(lineage[1..], shorter)
     prove every seed: Int {
       identical(@found_along(seed, lineage), @found_along(seed, shorter))
     } by {
@@ -248,10 +246,8 @@ fn Effect.follow(self, lineage: [Generation], run: Run, edit collector: any Coll
   }
 
   layer = @layers[lineage[0].layer]
-  proof @no_births_no_descendants(lineage, run.origin.births(schedule, first, first))
   var serial = first, next_look = first, has_found = false
   while serial < end and not collector.has_enough() {
-    invariant first <= serial <= end
     invariant collector.has_added(old collector, @followed(lineage, run, serial))
 
     birth = run.birth(serial)

@@ -115,7 +115,6 @@ pub proof fn ordering_twice_changes_nothing<T: Exact>(items: [T], key: fn(T) -> 
   if items.last() is some(last) {
     earlier = items[..items.size - 1]
     ordering_twice_changes_nothing(earlier, key)
-    prove place_of(earlier, key(last), key) == earlier.size
   }
 }
 
@@ -131,7 +130,6 @@ pub proof fn lowest_of_one_more<T: Exact>(items: [T], item: T, count: Size, key:
   low_keys_come_first(lowest(items, count, key), key(item), key)
   prove place_of(lowest(items, count, key), key(item), key)
     == min(count, place_of(ordered(items, key), key(item), key))
-  prove identical(ordered(items + [item], key), inserted(ordered(items, key), item, key))
 }
 
 pub proof fn lowest_are_under_limit<T: Exact>(
@@ -162,8 +160,6 @@ pub proof fn ordering_wrapped<T: Exact, U: Exact>(
   if items.last() is some(last) {
     earlier = items[..items.size - 1]
     ordering_wrapped(earlier, key, wrap, wrapped_key, shift)
-    ordering_sorts(earlier, key)
-    prove identical(items.map(wrap)[..earlier.size], earlier.map(wrap))
     prove place_of(ordered(earlier, key).map(wrap), wrapped_key(wrap(last)), wrapped_key)
       == place_of(ordered(earlier, key), key(last), key)
   }

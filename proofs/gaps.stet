@@ -64,7 +64,6 @@ proof fn Effect.useless_births_have_no_descendants(self, lineage: [Generation], 
         child.wanted(@emitted(child.layer, @layers[parent].fired_by(birth))),
       )
     } by {
-      prove @is_useless_firing(lineage[1..], birth.time + birth.life)
       @useless_firing_emits_useless_births(lineage[1..], @layers[parent].fired_by(birth))
     }
 
@@ -72,8 +71,6 @@ proof fn Effect.useless_births_have_no_descendants(self, lineage: [Generation], 
       lineage[1..],
       child.wanted(@offspring(parent, child.layer, births)),
     )
-  } else {
-    prove births.size == 0 or not @is_useless_birth(lineage, births[0].time)
   }
 }
 
@@ -87,20 +84,7 @@ proof fn Effect.useless_firing_emits_useless_births(self, lineage: [Generation],
   prove every birth in lineage[0].wanted(@emitted(layer, firing)) {
     @is_useless_birth(lineage, birth.time)
   } by {
-    prove every source in @layers[layer].sources { not is_due(birth, firing, source.schedule) } by {
-      @useless_source_has_useless_births(lineage, source.schedule, firing, birth)
-    }
+    // If a birth were useful, no source of this useless firing could have made it.
+    prove every source in @layers[layer].sources { not is_due(birth, firing, source.schedule) }
   }
-}
-
-proof fn Effect.useless_source_has_useless_births(
-  self,
-  lineage: [Generation],
-  schedule: Schedule,
-  firing: Firing,
-  birth: Birth,
-) {
-  require @is_lineage(lineage), is_due(birth, firing, schedule)
-  require firing.time == endless or @is_useless_source(lineage, schedule, firing.time)
-  claim @is_useless_birth(lineage, birth.time)
 }

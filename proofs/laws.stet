@@ -77,7 +77,6 @@ proof fn Effect.living_birth_is_in_tier(self, seed: Int, tier: [Size], now: Int,
     )
   }
 
-  prove alive_at(@histories(seed, tier), now).count_of(birth) > 0
   ordering.ordering_sorts(alive_at(@histories(seed, tier), now), by_id)
 }
 

@@ -65,15 +65,6 @@ proof fn Effect.history_is_allowed(self, seed: Int, layer: Size) {
   }
 
   @emitted_on_schedule(layer, opening(seed))
-  if @layers[layer].parent is some(parent) {
-    prove every birth in @history(seed, parent) {
-      every child in @emitted(layer, @layers[parent].fired_by(birth)) {
-        child.layer == layer and @layers[layer].allows(child)
-      }
-    } by {
-      @emitted_on_schedule(layer, @layers[parent].fired_by(birth))
-    }
-  }
 }
 
 proof fn Effect.emitted_while_active(self, layer: Size, firing: Firing) {

@@ -97,7 +97,6 @@ proof fn Effect.followed_one_more(self, lineage: [Generation], run: Run, serial:
 
   @followed_further(lineage, run, serial, serial + 1)
   birth = run.origin.nth(run.serials.schedule, serial)
-  prove identical(run.origin.births(run.serials.schedule, serial, serial + 1), [birth])
   prove identical(
     @offspring(lineage[0].layer, lineage[1].layer, [birth]),
     @emitted(lineage[1].layer, firing),

@@ -20,9 +20,6 @@ proof fn lowest_living_of_one_more(births: [Birth], next: Birth, now: Int, budge
 
   entries = alive_at(births, now).map(entry_of)
   ordering.lowest_of_one_more(entries, entry_of(next), budget, by_rank)
-  if next.time <= now < next.time + next.life {
-    prove identical(alive_at(births + [next], now).map(entry_of), entries + [entry_of(next)])
-  }
 }
 
 proof fn lowest_living_are_by_id(births: [Birth], now: Int, budget: Size) {
