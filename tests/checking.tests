@@ -36,7 +36,7 @@ expect complaint(Emitter { ..plain(), drag: between(-1.0, 1.0) }) == "drag is ne
 expect complaint(Emitter { ..plain(), speed: between(2.0, 1.0) }) == "speed ends before it starts"
 
 test "a number that could spoil a position is refused" {
-  bad = each(F64.nan(), F64.infinity(), -1.1e100)
+  bad = each(F64.nan(), F64.infinity(), -1.1e100, F64.nextafter(1e100, F64.infinity()))
   (field, emitter) = each(
     ("position", Emitter { ..plain(), position: vec2(bad, 0.0) }),
     ("gravity", Emitter { ..plain(), gravity: vec2(0.0, bad) }),
@@ -62,10 +62,13 @@ fn about_keys(keys: List<(F64, F64)>) -> Text {
 expect about_keys([]) == "size is empty"
 expect about_keys([(0.6, 1.0), (0.5, 1.0)]) == "size has its keys out of order"
 expect about_keys([(1.5, 1.0)]) == "size has a progress that isn't from 0 to 1"
+expect about_keys([(-0.5, 1.0)]) == "size has a progress that isn't from 0 to 1"
 expect about_keys([(F64.nan(), 1.0)]) == "size has a progress that isn't from 0 to 1"
 
-expect complaint(Emitter { ..plain(), inherit_velocity: 1.5 })
-  == "inherit_velocity isn't from 0 to 1"
+test "a share of the parent's velocity has to be from 0 to 1" {
+  expect complaint(Emitter { ..plain(), inherit_velocity: each(1.5, -0.5, F64.nan()) })
+    == "inherit_velocity isn't from 0 to 1"
+}
 
 test "a mistake in a grandchild is named by its path" {
   child = Emitter { ..plain(), on_death: [plain(), Emitter { ..plain(), looks: [] }] }
