@@ -79,16 +79,30 @@ A call looks at the particles that are young enough to be alive, and at the ance
 
 Give a child's rate or repeated burst an `until`, unless every one that ever fired should go on forever. If its parent goes on forever too, then calls get slower as those pile up, even at a moment when none of them has a particle alive. With a budget, memory depends on the budget and not on how many are alive.
 
-On one core, bench/main.stet took about 3 ms for a frame of 10,000 particles, 0.4 s for a million, and 17 ms to thin a million to 5,000.
+On one core, bench/main.stet took about 3 ms for a frame of 10,000 particles, 0.4 s for a million, and 17 ms to thin a million to 5,000. A frame of 10,000 whose children wait 100 hours took 5 ms, at the thousandth hour.
 
 ## What's proved
+history.stet says which particles an effect has over all time, with no searching or skipping. The three calls are proved to agree with it, for any effect, seed, time and budget. laws.stet has the promises that follow.
+
 - **A moment doesn't depend on what was asked before.** The compiler checks this: the calls can't change the Effect, and can't reach a clock or anything else outside.
-- **Births add up, for each rate or burst.** A span has exactly the births that are due in it, adjoining spans share them out with none lost or repeated, and each whole period has exactly its count. Gathering those across emitters and generations is only tested.
-- **The spans that are searched are wide enough** to hold each living particle's birth, and the birth of each parent of a child that's wanted. That the search is given the right lives and delays is only tested.
-- **A budget is never exceeded.**
-- **Thinning only adds as the budget grows.** From any stream of particles of one priority, it keeps as many living ones as the budget allows, and the ids that a smaller budget keeps are the first of those that a larger one keeps. Joining the priorities, and feeding it the same stream for each budget, are only tested.
+- **Births add up.** The lists that `births` returns for two adjoining spans join to make the list for both, down to the last field. Each has just the births of its span, by time and then by id.
+- **Counts add up too.** `count_births` gives the size of that list, and fails only if that doesn't fit in an Int.
+- **Thinning only adds as the budget grows.** `particles_at` returns all the living, by priority and then by id, or as many from the start of that list as the budget allows. So a smaller budget's particles are the first of a larger one's, even if two ids should clash.
+- **A particle is seen from its birth until its death, and at no other time.** With no budget, each one that `births` lists is there for all of its life, with the same id, parent and look.
+- **A child emitter fires once for each parent, when it dies.** It starts from the place and velocity that the parent's motion gives for that moment. Jumping over a quiet gap never loses a particle.
+- **A rate or a burst never drifts.** Each whole period has exactly its count.
+
+Where the proofs stop:
+- They start from the Effect. That `Effect.new` gives it the rates, bursts, children and other settings that you described is only tested.
+- The history uses the code's own random numbers and motion, and the claims use the code that fills in a Particle. So a position, velocity, rotation, size or opacity is proved not to depend on the budget or the span, but its value is only tested.
+- They're about calls that return. Most indexes and sums outside core/schedule.stet are checked at run time, and a negative budget is a caller's mistake, which panics.
+- They say nothing of time or memory.
+- They're made with Int as the look. The package never looks inside one.
 
 ## What's only tested
-Generated effects of up to three generations are compared with a model that steps through every microsecond, and checked for who's alive, for adjoining spans and for each small budget. Motion is compared with numerical integration. Shapes, curves, where children start, the evenness of the random choices, finite results at the extremes and the refusal of bad descriptions have example tests. test/large.stet checks an effect of a million particles.
-
-Most indexes and sums outside core/schedule.stet are checked at run time. A negative budget is a caller's mistake, and panics.
+- **Descriptions.** Generated effects of up to three generations are compared with a model that steps through every microsecond. The refusal of bad descriptions has example tests.
+- **Motion** is compared with numerical integration. Shapes, aim, spin, curves and where children start have example tests.
+- **Random choices** are checked to be even, and unrelated in each pair. Ids and choices are pinned, so that a change can't alter an effect that you've already made without failing a test.
+- **No number is infinite or NaN.** All of a particle's numbers are checked for generated mixes of extremes over three generations, and for the largest values over a hundred.
+- **A late moment costs nothing for the time that was skipped,** within the limits under Speed. The tests ask for moments up to 30,000 years on, with quiet gaps in each generation, and would run out of time otherwise.
+- **Size.** test/large.stet checks two effects of a million particles.

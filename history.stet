@@ -1,6 +1,7 @@
 // Says which particles an effect has, from the start to the end of time, whatever is asked of it.
 // The queries are proved against this. It never runs, so it searches for nothing and skips nothing.
-// It shares only the dice and the motion with the code, and must stay apart from the rest.
+// It shares the dice, the motion and a schedule's proved count with the code, and must stay apart
+// from the rest.
 part of bursts
 
 // Every birth of the effect, a layer at a time.
