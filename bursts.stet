@@ -136,6 +136,11 @@ spec fn Particle.is_alive_at(self, now: Int) -> Bool {
 }
 
 fn Effect.particle(self, birth: Birth, age: Int) -> Particle<Look> {
+  // The queries' claims call this too, so they wouldn't notice a slip here.
+  claim result.id == birth.id and result.parent == birth.firing.parent
+  claim result.born == birth.time * 1us and result.life == birth.life * 1us
+  claim result.age == age * 1us
+
   emitter = @layers[birth.layer].emitter
   body = emitter.body_at(birth, age)
   progress = if birth.life == 0 { 0.0 } else { F64(age) / F64(birth.life) }
