@@ -5,8 +5,8 @@
 
 pub module
 
-part emitter, curve, checking, layer, search, gaps, collectors, flight, history, laws
-part proofs/lineage, proofs/gaps, proofs/search, proofs/thinning, proofs/laws
+part emitter, curve, checking, layer, search, gaps, broods, collectors, flight, history, laws
+part proofs/lineage, proofs/gaps, proofs/search, proofs/broods, proofs/thinning, proofs/laws
 
 import vectors { Vec2, vec2 }
 import ./core/dice

@@ -10,6 +10,13 @@ trait Collector {
   add(edit self, run: Run)
     claim @has_added(old self, run.births())
 
+  // If this is true, the search may say how many births some parents lead to, and not make them.
+  only_counts(self) -> Bool { false }
+
+  add_broods(edit self, _parents: Serial, _brood: Count) {
+    panic("this collector needs each birth")
+  }
+
   // The search stops once this is true.
   has_enough(self) -> Bool { false }
 }
@@ -31,8 +38,10 @@ Listing is Collector {
   }
 }
 
+type Count = Int where it >= 0
+
 // Counts the births without making them. The total is none once it's too large for an Int.
-type Counting { total: Int? = 0 }
+type Counting { total: Count? = 0 }
 
 Counting is Collector {
   spec fn has_added(self, earlier: Counting, births: [Birth]) -> Bool {
@@ -43,7 +52,14 @@ Counting is Collector {
 
   fn add(edit self, run: Run) {
     total = @total else return
-    @total = Int.of(i128(total) + run.serials.end - run.serials.first)
+    @total = Count.of(i128(total) + run.serials.end - run.serials.first)
+  }
+
+  fn only_counts(self) -> Bool { true }
+
+  fn add_broods(edit self, parents: Serial, brood: Count) {
+    total = @total else return
+    @total = with_broods(total, parents, brood)
   }
 
   fn has_enough(self) -> Bool { @total is none }

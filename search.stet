@@ -233,7 +233,8 @@ fn Effect.descend(
 const pause_in_looking = 16
 
 // Does the same for one run of the first generation. It looks for a gap only after a parent has led
-// to nothing, so that a busy effect isn't slowed.
+// to nothing, so that a busy effect isn't slowed. A count also jumps over parents that have equal
+// broods.
 fn Effect.follow(self, lineage: [Generation], run: Run, edit collector: any Collector) -> Bool {
   proved require @is_lineage(lineage), @is_wanted(lineage[0], run)
   claim collector.has_added(old collector, @descendants(lineage, run.births()))
@@ -258,15 +259,23 @@ fn Effect.follow(self, lineage: [Generation], run: Run, edit collector: any Coll
     }
 
     serial += 1
-    if is_hit {
-      has_found = true
-    } else if next_look <= serial < end {
+    if is_hit { has_found = true }
+    if serial < next_look or serial == end { continue }
+
+    var next = serial
+    if not is_hit {
       useful = @next_useful_birth(lineage, birth.time)
       next = schedule.born_before(useful - birth.firing.time).clamp(serial, end)
       proof @followed_over_gap(lineage, run, serial, next)
-      if next == serial { next_look = serial + pause_in_looking }
-      serial = next
+    } else if collector.only_counts() {
+      Stretch { until, brood } = @stretch_of_births(lineage, birth.time)
+      next = schedule.born_before(until - birth.firing.time).clamp(serial, end)
+      proof @followed_over_stretch(lineage, run, serial, next, brood)
+      collector.add_broods(next - serial, brood)
     }
+
+    if next == serial { next_look = serial + pause_in_looking }
+    serial = next
   }
 
   proof @followed_further(lineage, run, serial, end)

@@ -73,7 +73,10 @@ test "a count that doesn't fit is refused" {
 
 test "counting stops as soon as there are too many, however many parents are left" {
   flood = Emitter<Text> { looks: ["drop"], life: exactly(1s), bursts: [Burst { count: 1 << 62 }] }
-  effect = Effect.new([Emitter { ..flood, on_death: [flood] }])
+
+  // In the second case, only its life says whether a parent's children are in the span.
+  life = each(exactly(1s), between(1s, 3s))
+  effect = Effect.new([Emitter { ..flood, life, on_death: [flood] }])
   expect effect.count_births(1, 1s, 2s) fails TooManyToCount {}
   expect "{TooManyToCount {}}" == "there are more births than an Int can count"
 }

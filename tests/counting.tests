@@ -1,6 +1,6 @@
 // Counting mustn't take a step for each parent in the span. These effects have billions of those,
 // so a count that did would run out of time.
-import bursts { Burst, Effect, Emitter, Rate, between, exactly }
+import bursts { Burst, Effect, Emitter, Rate, TooManyToCount, between, exactly }
 
 fn splash() -> Emitter<Text> {
   Emitter { looks: ["splash"], life: exactly(300ms), bursts: [Burst { count: 5 }] }
@@ -75,4 +75,14 @@ test "any family is counted over centuries, wherever they're cut" (
   (middle, end) = (cut.0.length * cut.1.pow(4), until + 10 * year)
   expect effect.count_births(seed, 0s, end) == total
   expect effect.count_births(seed, 0s, middle) + effect.count_births(seed, middle, end) == total
+}
+
+test "a family's count is refused just when it doesn't fit" {
+  crowd = Emitter { ..splash(), bursts: [Burst { count: 1 << 21 }] }
+  short = Emitter { ..splash(), bursts: [Burst { count: (1 << 21) - 1 }] }
+  fits = Effect.new([Emitter { ..short, on_death: [Emitter { ..crowd, on_death: [crowd] }] }])
+  expect fits.count_births(1, 600ms, 1s) == ((1 << 21) - 1) * (1 << 42)
+
+  over = Effect.new([Emitter { ..crowd, on_death: [Emitter { ..crowd, on_death: [crowd] }] }])
+  expect over.count_births(1, 600ms, 1s) fails TooManyToCount {}
 }
