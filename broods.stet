@@ -92,7 +92,6 @@ fn Effect.stretch_of_starts(
   serials = schedule.born_in(0, lineage[0].span.to - from)
   var serial = serials.first, until: Length = endless, brood = 0
   while serial < serials.end {
-    invariant until >= from and 0 <= serial <= schedule.born_before(endless)
     invariant @starts_lead_to(lineage, schedule, serial, from, until, brood)
 
     births = @stretch_of_births(lineage, from + serials.birth_time(serial))

@@ -21,15 +21,7 @@ proof fn Effect.brood_of_one(self, lineage: [Generation], birth: Birth) {
       @brood_of(lineage[1..], @emitted(lineage[1].layer, @layers[parent.layer].fired_by(birth)))
     }
 
-  if parent.span.from <= birth.time < parent.span.to {
-    prove identical(parent.wanted([birth]), [birth])
-    if lineage.size > 1 {
-      prove identical(
-        @offspring(parent.layer, lineage[1].layer, [birth]),
-        @emitted(lineage[1].layer, @layers[parent.layer].fired_by(birth)),
-      )
-    }
-  } else {
+  if not (parent.span.from <= birth.time < parent.span.to) {
     @no_births_no_descendants(lineage, parent.wanted([birth]))
   }
 }
@@ -50,7 +42,6 @@ proof fn Effect.equal_broods_multiply(self, lineage: [Generation], births: [Birt
     earlier = births[..births.size - 1]
     @equal_broods_multiply(lineage, earlier, brood)
     @broods_add_up(lineage, earlier, [last])
-    prove identical(earlier + [last], births)
   } else {
     @no_births_no_descendants(lineage, lineage[0].wanted(births))
   }
@@ -170,12 +161,6 @@ proof fn Effect.late_births_add_nothing(
   require @starts_lead_to(lineage, schedule, serial, from, until, brood)
 
   claim @starts_lead_to(lineage, schedule, all, from, until, brood)
-
-  prove every birth: Birth {
-    if birth.time >= lineage[0].span.to { @brood_of(lineage, [birth]) == 0 }
-  } by {
-    @brood_of_one(lineage, birth)
-  }
 
   prove every origin: Origin {
     if @is_fired_during(lineage, origin, from, until) {
