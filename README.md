@@ -66,7 +66,7 @@ Only `looks` and `life` are required, but nothing is born without a rate or a bu
 | `rates` | Steady streams, such as `Rate { count: 30, per: 1s, from: 2s, until: 5s }`. |
 | `bursts` | Sudden ones, such as `Burst { count: 50, at: 1s, repeat_every: 2s, until: 9s }`. |
 | `position`, `shape` | Where particles start: on a `:point`, `:line(end)`, `:rectangle(size)`, `:ring(radius)` or `:disc(radius)`. |
-| `direction`, `speed`, `aim` | Ranges for the launch. Degrees go from the x axis toward the y axis, or with `aim: :outward`, from straight out. |
+| `direction`, `speed`, `aim` | Ranges for the launch. Degrees go from the x axis toward the y axis, or with `aim: :outward`, from straight out. The default is every direction, so to fly straight out, add `direction: exactly(0.0)`. |
 | `gravity`, `drag` | A vector and a range. The acceleration is `gravity - drag * velocity`. |
 | `rotation`, `spin` | Ranges, in degrees and degrees per second. |
 | `size`, `opacity`, `scale` | Two curves over a particle's life, such as `Curve { keys: [(0.0, 0.0), (0.2, 1.0), (1.0, 0.0)] }`, and a range that multiplies the size. |
@@ -77,7 +77,11 @@ Only `looks` and `life` are required, but nothing is born without a rate or a bu
 ## Speed
 A call looks at the particles that are young enough to be alive, and at the ancestors that could have led to them. It jumps over the parents whose child emitters are waiting between births, however long the wait. It can't tell when a parent died without looking at it, so a wide range of lives means more parents to look at.
 
-Give a child's rate or repeated burst an `until`, unless every one that ever fired should go on forever. If its parent goes on forever too, then calls get slower as those pile up, even at a moment when none of them has a particle alive. With a budget, memory depends on the budget and not on how many are alive.
+Give a child's rate or repeated burst an `until`, unless every one that ever fired should go on forever. If its parent goes on forever too, then calls get slower as those pile up, even at a moment when none of them has a particle alive. With three such generations, the cost grows with the square of the time.
+
+All of a child's rates and bursts are looked at for each parent, so one `repeat_every` is much faster than a list of thousands. With a budget, memory depends on the budget and not on how many are alive.
+
+`count_births` multiplies where many parents in a row each lead to equally many births, so a century takes about as long as a minute. It looks at parents one by one only where their lives could change the count, as when their children are being born at either end of the span.
 
 On one core, bench/main.stet took about 3 ms for a frame of 10,000 particles, 0.4 s for a million, and 17 ms to thin a million to 5,000. A frame of 10,000 whose children wait 100 hours took 5 ms, at the thousandth hour.
 
@@ -89,7 +93,7 @@ history.stet says which particles an effect has over all time, with no searching
 - **Counts add up too.** `count_births` gives the size of that list, and fails only if that doesn't fit in an Int.
 - **Thinning only adds as the budget grows.** `particles_at` returns all the living, by priority and then by id, or as many from the start of that list as the budget allows. So a smaller budget's particles are the first of a larger one's, even if two ids should clash.
 - **A particle is seen from its birth until its death, and at no other time.** With no budget, each one that `births` lists is there for all of its life, with the same id, parent and look.
-- **A child emitter fires once for each parent, when it dies.** It starts from the place and velocity that the parent's motion gives for that moment. Jumping over a quiet gap never loses a particle.
+- **A child emitter fires once for each parent, when it dies.** Jumping over a quiet gap never loses a particle. That its particles start where the parent died, with their share of its velocity, is only tested.
 - **A rate or a burst never drifts.** Each whole period has exactly its count.
 
 Where the proofs stop:
@@ -104,5 +108,5 @@ Where the proofs stop:
 - **Motion** is compared with numerical integration. Shapes, aim, spin, curves and where children start have example tests.
 - **Random choices** are checked to be even, and unrelated in each pair. Ids and choices are pinned, so that a change can't alter an effect that you've already made without failing a test.
 - **No number is infinite or NaN.** All of a particle's numbers are checked for generated mixes of extremes over three generations, and for the largest values over a hundred.
-- **A late moment costs nothing for the time that was skipped,** within the limits under Speed. The tests ask for moments up to 30,000 years on, with quiet gaps in each generation, and would run out of time otherwise.
+- **A late moment costs nothing for the time that was skipped,** within the limits under Speed. The tests ask for moments up to 30,000 years on, with quiet gaps in each generation, and would run out of time otherwise. They count centuries of births in the same way.
 - **Size.** test/large.stet checks two effects of a million particles.
