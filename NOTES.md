@@ -1,34 +1,40 @@
 # Notes
 
 ## Open questions about the spec
-- **What counts as "going on", in rules 7 and 8?** I took it to include each dead parent that the schedules and the ranges of lives can't rule out, though no particle of its may be alive. That can far outnumber the particles. Is that acceptable in these cases, or should `Effect.new` refuse an endless child of an endless parent, which would end the last two?
-  - A parent's life has a wide range, and its child waits. With 1,000 parents a second that live up to an hour, and a burst 100 hours later, a frame takes 0.6 s, since only its id says how long each one lived.
-  - A parent and its child both repeat forever with gaps. A call takes a step for each repeat so far, even when none is alive. At once a second, that's 0.6 s at 1,000 hours, and with a third such generation, 5 s at 2 hours.
-  - The parents' lives vary by as much as the gap in a child that repeats forever. Then every parent so far is looked at, which at 1,000 a second takes 0.6 s after an hour.
-- **Will a child have thousands of separate bursts?** I assumed not, so those that are over or still to come each cost a little for every parent. Under a steady stream of parents, a frame took 10 ms with 100 of them, 0.9 s with 1,000 and 80 s with 10,000. The alternative is to index them by time.
-- **Should `aim: :outward` alone send particles outward?** It doesn't, since `direction` defaults to a full turn, so half of a ring's particles fly inward. The alternative is a default of 0 for that aim, which would change existing effects.
-- **Two dimensions or three?** The spec speaks of video editors and interfaces, so particles move in a plane.
-- **Does a thinned parent still have children?** Yes. A budget only chooses what's shown, or else a larger one could lose particles that a smaller one had kept.
-- **What are the births in a span that runs backward?** There are none. A caller who scrubs backward puts the earlier time first.
+None.
 
 ## What must always hold
 1. A moment looks the same whatever I asked for before.
 2. The births in two adjoining spans are exactly the births in the whole span, with none lost or counted twice.
 3. A budget is never exceeded, and a larger one keeps every particle that a smaller one kept.
 4. I see a particle from its birth until its death, and at no other time, always with the same identity and look.
-5. A child emitter fires exactly when and where its parent dies.
+5. A death child fires exactly when and where its parent dies.
 6. A particle is where gravity and drag would have carried it, and none of its numbers is infinite or NaN.
-7. Jumping to a late moment costs only what's going on then, and nothing for the time that was skipped.
-8. Counting the births in a long span costs only what's going on at its two ends.
+7. Jumping to a late moment costs only what's going on then. It costs nothing for the time that was skipped, for trails that are over, or for the spent part of a long one, and a long path is about as fast as a short one. These are the limits, and no effect is refused for them:
+   - A parent that the schedules and the ranges of lives can't rule out is looked at, even if it's long dead, since only its id says how long it lived. So a wide range of lives costs more. If they vary by as much as the gap in a child that repeats forever, every parent so far is looked at.
+   - If a parent and its death child both repeat forever with gaps, a call takes a step for each repeat so far. With a third such generation, that grows with the square of the time.
+   - Each of a child's rates and bursts costs a little for every parent, even if it's over or still to come.
+8. Counting the births in a long span costs only what's going on at its two ends. It has rule 7's limits, and one more: it may look at each parent whose drawn life changes how long its trail is.
+9. A trail particle is born only while its parent lives, and starts from exactly where that parent is then.
 
 ## Other rules
+- Particles move in a plane.
 - Time starts at 0, and nothing is alive before it. A rate or a burst can't start earlier, so to open on smoke that's already rising, ask for a later time.
 - Times are whole microseconds. A rate's first birth is at its start, and the others are rounded down.
-- A particle with a life of 0 is never seen, but it counts as a birth and fires its children.
-- A child emitter stays where its parent died, and has its own gravity, drag and priority. Its directions don't turn with the parent.
-- With `aim: :outward`, a particle that's born exactly on the emitter's position takes the x axis as outward.
+- A span that runs backward has no births. A caller who scrubs backward puts the earlier time first.
+- A particle with a life of 0 is never seen and leaves no trail, but it counts as a birth and fires its death children.
+- A death child counts its position from where its parent died. It and a trail each have their own gravity, drag and priority, and their directions turn with the parent only under `aim: :forward`.
+- A trail's times count from its parent's birth, and a path's count as its emitter's rates do.
+- A path rests at its first key before that key's time, and at its last from that key's time on. Keys with equal times make a jump, which adds no velocity, and the last of them holds at that instant. At a key, the velocity is that of the stretch that begins there.
+- A particle starts where its emitter is at its birth, and doesn't follow it afterward.
+- An emitter's velocity is its path's plus its parent's, which is the current one for a trail and the last one for a death child. `inherit_velocity` is a share of that sum, for top emitters too.
+- With `aim: :forward`, direction 0 is along the emitter's velocity, whatever share is inherited. Any velocity counts, however small, and one of exactly zero gives the x axis.
+- With `aim: :outward`, a particle that's born exactly where the emitter is takes the x axis as outward.
+- `direction` defaults to a full turn under every aim, so `aim: :outward` alone sends half of a ring's particles inward.
 - Ids and random choices depend on the seed, and on the places of the emitter and its rate or burst in their lists. Adding to the end of one of those lists leaves the other particles as they were, and reordering one reshuffles them. Adding to `looks` changes which look each particle gets.
+- A trail and a death child don't share ids. Changing a path changes no id or random choice, and lengthening a parent's life only adds to its trail.
+- A budget only chooses what's shown, so a thinned parent still has its trails and death children.
 - Under a tight budget, a particle can come and go during its life, as others are born and die.
 - Births at the same time are listed by id.
-- A number in a description must be from -1e100 to 1e100, so that no position can overflow.
+- A number in a description must be from -1e100 to 1e100, so that no position can overflow. A path's times can't be negative or out of order.
 - Sizes and opacities are whatever their curves say, and aren't clamped.
