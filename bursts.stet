@@ -5,7 +5,7 @@
 
 pub module
 
-part emitter, curve, checking, layer, search, gaps, broods, collectors, flight, history, laws
+part emitter, curve, path, checking, layer, search, gaps, broods, collectors, flight, history, laws
 part proofs/lineage, proofs/gaps, proofs/search, proofs/broods, proofs/thinning, proofs/laws
 
 import vectors { Vec2, vec2 }

@@ -17,6 +17,7 @@ pub table Reason | explanation: Str {
   outside_life   | "has a progress that isn't from 0 to 1"
   not_a_share    | "isn't from 0 to 1"
   unsorted       | "has its keys out of order"
+  too_early      | "is before the previous key's"
 }
 
 pub Invalid is Shown {
@@ -34,6 +35,7 @@ fn check_emitter<Look: Owned>(emitter: Emitter<Look>, path: Str) fails Invalid {
   for index, burst in emitter.bursts { check_burst(burst, "{path}.bursts[{index}]") }
 
   check_vector(emitter.position, "{path}.position")
+  check_path(emitter.path, "{path}.path")
   check_shape(emitter.shape, "{path}.shape")
   check_range(emitter.direction, "{path}.direction")
   check_range(emitter.speed, "{path}.speed")
@@ -64,6 +66,16 @@ fn check_burst(burst: Burst, path: Str) fails Invalid {
   if burst.until is some(until) and until < burst.at { refuse(path, :out_of_order) }
   if burst.repeat_every is some(period) and period <= 0s {
     refuse("{path}.repeat_every", :not_positive)
+  }
+}
+
+fn check_path(keys: [PathKey], path: Str) fails Invalid {
+  var previous = 0s
+  for index, key in keys {
+    if key.time < 0s { refuse("{path}[{index}].time", :negative) }
+    if key.time < previous { refuse("{path}[{index}].time", :too_early) }
+    check_vector(key.offset, "{path}[{index}].offset")
+    previous = key.time
   }
 }
 

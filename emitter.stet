@@ -13,6 +13,9 @@ pub data Emitter<Look: Owned> {
   bursts: List<Burst> = [],
 
   position: Vec2<F64> = vec2(0.0, 0.0),
+  // This moves the emitter in a straight line from each key to the next, and it rests before the
+  // first and after the last. The times count as the rates' do. Particles don't follow it.
+  path: List<PathKey> = [],
   shape: Shape = :point,
   aim: Aim = :fixed,
   direction: Range<F64> = between(0.0, 360.0),
@@ -37,16 +40,16 @@ pub data Emitter<Look: Owned> {
   // These fire each time that one of this emitter's particles dies. Their times count from that
   // death, and their positions from where it happened.
   on_death: List<Emitter<Look>> = [],
-  // A child's particles start with this share, from 0 to 1, of the velocity that its parent died
-  // with.
+  // Particles start with this share, from 0 to 1, of the emitter's velocity. That's its path's plus
+  // the one that its parent died with.
   inherit_velocity: F64 = 0.0,
 }
 
-// Where particles are born. A line starts at the emitter's position and ends at the given offset
-// from it. The others are centered there, and have a width and height, or a radius.
+// Where particles are born. A line starts where the emitter is, and ends at the given offset from
+// there. The others are centered there, and have a width and height, or a radius.
 pub type Shape = point | line(Vec2<F64>) | rectangle(Vec2<F64>) | ring(F64) | disc(F64)
 
-// What a `direction` of 0 means: along the x axis, or straight away from the emitter's position.
+// What a `direction` of 0 means: along the x axis, or straight away from where the emitter is.
 pub type Aim = fixed | outward
 
 // A steady stream of `count` particles in each `per`. The first is born at `from`, and none at or

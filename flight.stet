@@ -4,14 +4,24 @@ part of bursts
 // Returns a particle's position and velocity at an age in microseconds.
 fn Emitter.body_at(self, birth: Birth, age: Int) -> Body {
   drag = pick(@drag, birth.id, :drag)
-  @launch(birth.id, birth.firing.body).after((age * 1us).float_seconds(), @gravity, drag)
+  @launch(birth.id, @nozzle(birth)).after((age * 1us).float_seconds(), @gravity, drag)
 }
 
 fn Emitter.rotation_at(self, id: u64, age: Int) -> F64 {
   pick(@rotation, id, :rotation) + pick(@spin, id, :spin) * (age * 1us).float_seconds()
 }
 
-fn Emitter.launch(self, id: u64, parent: Body) -> Body {
+// Returns the emitter's own position and velocity at a birth.
+fn Emitter.nozzle(self, birth: Birth) -> Body {
+  parent = birth.firing.body
+  position = parent.position + @position
+  if @path.is_empty() { return Body { position, velocity: parent.velocity } }
+
+  moved = along_path(@path, (birth.time - birth.firing.time) * 1us)
+  Body { position: position + moved.position, velocity: parent.velocity + moved.velocity }
+}
+
+fn Emitter.launch(self, id: u64, nozzle: Body) -> Body {
   offset = @shape.place(id)
   direction = unit_vector(pick(@direction, id, :direction))
   heading = match @aim {
@@ -20,8 +30,8 @@ fn Emitter.launch(self, id: u64, parent: Body) -> Body {
   }
 
   Body {
-    position: parent.position + @position + offset,
-    velocity: parent.velocity.scale(@inherit_velocity) + heading.scale(pick(@speed, id, :speed)),
+    position: nozzle.position + offset,
+    velocity: nozzle.velocity.scale(@inherit_velocity) + heading.scale(pick(@speed, id, :speed)),
   }
 }
 

@@ -1,4 +1,4 @@
-import bursts { Burst, Curve, Effect, Emitter, Rate, between, exactly }
+import bursts { Burst, Curve, Effect, Emitter, PathKey, Rate, between, exactly }
 import vectors { vec2 }
 
 fn plain() -> Emitter<Int> { Emitter { looks: [0], life: exactly(1s) } }
@@ -39,6 +39,7 @@ test "a number that could spoil a position is refused" {
   bad = each(F64.nan(), F64.infinity(), -1.1e100, F64.nextafter(1e100, F64.infinity()))
   (field, emitter) = each(
     ("position", Emitter { ..plain(), position: vec2(bad, 0.0) }),
+    ("path[0].offset", Emitter { ..plain(), path: [PathKey { time: 0s, offset: vec2(0.0, bad) }] }),
     ("gravity", Emitter { ..plain(), gravity: vec2(0.0, bad) }),
     ("shape", Emitter { ..plain(), shape: :disc(bad) }),
     ("shape", Emitter { ..plain(), shape: :line(vec2(bad, 0.0)) }),
@@ -64,6 +65,17 @@ expect about_keys([(0.6, 1.0), (0.5, 1.0)]) == "size has its keys out of order"
 expect about_keys([(1.5, 1.0)]) == "size has a progress that isn't from 0 to 1"
 expect about_keys([(-0.5, 1.0)]) == "size has a progress that isn't from 0 to 1"
 expect about_keys([(F64.nan(), 1.0)]) == "size has a progress that isn't from 0 to 1"
+
+fn about_path(times: [Duration], x: F64 = 0.0) -> Text {
+  complaint(Emitter { ..plain(), path: times.map(time => PathKey { time, offset: vec2(x, 0.0) }) })
+}
+
+expect about_path([2s, 1s]) == "path[1].time is before the previous key's"
+expect about_path([0s, 2s, 2s - 1us]) == "path[2].time is before the previous key's"
+expect about_path([-1s]) == "path[0].time is negative"
+expect about_path([0s, -1us]) == "path[1].time is negative"
+expect about_path([0s], x: 2e100) == "path[0].offset isn't a number from -1e100 to 1e100"
+expect about_path([0s, 0s, 1s, 1s], x: -1e100) == "accepted"
 
 test "a share of the parent's velocity has to be from 0 to 1" {
   expect complaint(Emitter { ..plain(), inherit_velocity: each(1.5, -0.5, F64.nan()) })

@@ -1,5 +1,5 @@
 // Whatever description is accepted, none of a particle's numbers is infinite or NaN.
-import bursts { Burst, Curve, Effect, Emitter, Particle, Range, Shape, between, exactly }
+import bursts { Burst, Curve, Effect, Emitter, Particle, PathKey, Range, Shape, between, exactly }
 import sim
 import vectors { Vec2, vec2 }
 
@@ -33,6 +33,13 @@ fn any_curve() -> Curve {
   Curve { keys: keys.sorted_by(key => key.0) }
 }
 
+fn any_path() -> List<PathKey> {
+  times = [0s, 1us, 1s, longest]
+  keys =
+    List.filled_by(Sim.below(4), _ => PathKey { time: sim.one_of(times), offset: any_vector() })
+  keys.sorted_by(key => key.time)
+}
+
 fn any_shape() -> Shape {
   (extent, radius) = (any_vector(), any_number())
   sim.one_of([Shape.point, :line(extent), :rectangle(extent), :ring(radius), :disc(radius)])
@@ -46,6 +53,7 @@ fn any_emitter(generations: Int) -> Emitter<Int> {
     life: between(sim.one_of([0s, life]), life),
     bursts: [Burst { count: 2 }],
     position: any_vector(),
+    path: any_path(),
     shape: any_shape(),
     aim: if Sim.below(2) == 0 { :fixed } else { :outward },
     direction: any_range(),
@@ -102,4 +110,22 @@ test "the largest numbers stay finite as they pile up over the generations" {
 
   at_the_end = effect.particles_at(1, generations * link.life.high - 1us)
   expect at_the_end.size == 1 and at_the_end.all(is_finite)
+}
+
+test "the fastest path's velocity can all be inherited" {
+  dash = Emitter<Int> {
+    looks: [0],
+    life: exactly(longest),
+    bursts: [Burst { count: 1, repeat_every: 1us, until: 2us }],
+    path: [
+      PathKey { time: 0s, offset: vec2(-1e100, 0.0) },
+      PathKey { time: 1us, offset: vec2(1e100, 0.0) },
+    ],
+    inherit_velocity: 1.0,
+  }
+
+  effect = Effect.new([dash])
+  expect effect.births(1, 0s, 1us)[0].velocity.x.is_near(2e106, 1e97)
+  particles = effect.particles_at(1, each(1us, 1s, longest - 1us))
+  expect particles.size == 2 and particles.all(is_finite)
 }
