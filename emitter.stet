@@ -49,8 +49,9 @@ pub data Emitter<Look: Owned> {
 // there. The others are centered there, and have a width and height, or a radius.
 pub type Shape = point | line(Vec2<F64>) | rectangle(Vec2<F64>) | ring(F64) | disc(F64)
 
-// What a `direction` of 0 means: along the x axis, or straight away from where the emitter is.
-pub type Aim = fixed | outward
+// What a `direction` of 0 means: along the x axis, straight away from where the emitter is, or
+// along the emitter's velocity. Where there's no such direction, it's along the x axis.
+pub type Aim = fixed | outward | forward
 
 // A steady stream of `count` particles in each `per`. The first is born at `from`, and none at or
 // after `until`.

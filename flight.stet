@@ -27,6 +27,7 @@ fn Emitter.launch(self, id: u64, nozzle: Body) -> Body {
   heading = match @aim {
     :fixed => direction
     :outward => direction.rotate(offset.normalize() else vec2(1.0, 0.0))
+    :forward => direction.rotate(bearing_of(nozzle.velocity))
   }
 
   Body {
@@ -47,6 +48,15 @@ fn Shape.place(self, id: u64) -> Vec2<F64> {
     // Without the square root, particles would crowd the middle.
     :disc(radius) => unit_vector(360.0 * u).scale(radius * v.sqrt())
   }
+}
+
+// Drag can leave a velocity so small that its square rounds to 0, so this scales it up first.
+fn bearing_of(velocity: Vec2<F64>) -> Vec2<F64> {
+  largest = velocity.max_abs_component()
+  if largest == 0.0 { return vec2(1.0, 0.0) }
+
+  scaled = velocity.map(component => component / largest)
+  scaled.scale(1.0 / scaled.length())
 }
 
 fn unit_vector(degrees: F64) -> Vec2<F64> {

@@ -69,6 +69,20 @@ test "a child has its own gravity and drag, and its directions don't turn with i
   expect (later.position - born.position - vec2(2.0, 0.0)).length() < 1e-9
 }
 
+test "forward is along the parent's last velocity, however little of it drag has left" {
+  child = Emitter {
+    ..sparks(),
+    bursts: [Burst { count: 1 }],
+    aim: :forward,
+    direction: exactly(0.0),
+    speed: exactly(4.0),
+  }
+
+  drag = exactly(each(0.0, 185.0, 300.0))
+  effect = Effect.new([Emitter { ..rocket(child), direction: exactly(120.0), drag }])
+  expect (effect.particles_at(1, 2s)[0].velocity - vec2(-2.0, F64.sqrt(12.0))).length() < 1e-9
+}
+
 test "a child starts where its own parent was last seen, in every generation" (seed: Int) {
   wanderer = Emitter {
     ..sparks(),

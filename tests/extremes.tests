@@ -1,5 +1,7 @@
 // Whatever description is accepted, none of a particle's numbers is infinite or NaN.
-import bursts { Burst, Curve, Effect, Emitter, Particle, PathKey, Range, Shape, between, exactly }
+import bursts {
+  Aim, Burst, Curve, Effect, Emitter, Particle, PathKey, Range, Shape, between, exactly,
+}
 import sim
 import vectors { Vec2, vec2 }
 
@@ -55,7 +57,7 @@ fn any_emitter(generations: Int) -> Emitter<Int> {
     position: any_vector(),
     path: any_path(),
     shape: any_shape(),
-    aim: if Sim.below(2) == 0 { :fixed } else { :outward },
+    aim: sim.one_of(Aim.all),
     direction: any_range(),
     speed: any_range(),
     gravity: any_vector(),

@@ -64,6 +64,26 @@ test "outward is away from where the emitter is at the birth" {
   expect is_near(velocity, (position - vec2(10.0, 100.0)).scale(3.0))
 }
 
+test "forward is along the path, or along the x axis at rest, though nothing is inherited" {
+  (time, degrees, expected) = each(
+    (2s, 0.0, vec2(0.0, 10.0)),
+    (2s, 90.0, vec2(-10.0, 0.0)),
+    (2s, 180.0, vec2(0.0, -10.0)),
+    (4s, 0.0, vec2(10.0, 0.0)),
+    (4s, 90.0, vec2(0.0, 10.0)),
+  )
+
+  jet = Emitter {
+    ..pointer(),
+    aim: :forward,
+    direction: exactly(degrees),
+    speed: exactly(10.0),
+    inherit_velocity: 0.0,
+  }
+
+  expect is_near(start_of(jet, time).1, expected)
+}
+
 test "a path changes no id or random choice" (seed: Int) {
   still = Emitter {
     ..pointer(),
