@@ -137,16 +137,16 @@ spec fn Particle.is_alive_at(self, now: Int) -> Bool {
 
 fn Effect.particle(self, birth: Birth, age: Int) -> Particle<Look> {
   // The queries' claims call this too, so they wouldn't notice a slip here.
-  claim result.id == birth.id and result.parent == birth.firing.parent
+  claim result.id == birth.id and result.parent == birth.parent
   claim result.born == birth.time * 1us and result.life == birth.life * 1us
   claim result.age == age * 1us
 
   emitter = @layers[birth.layer].emitter
-  body = emitter.body_at(birth, age)
+  body = emitter.flight(birth).at(age)
   progress = if birth.life == 0 { 0.0 } else { F64(age) / F64(birth.life) }
   Particle {
     id: birth.id,
-    parent: birth.firing.parent,
+    parent: birth.parent,
     look: emitter.looks[dice.between(dice.roll(birth.id, :look), 0, emitter.looks.size - 1)],
     born: birth.time * 1us,
     age: age * 1us,

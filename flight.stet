@@ -1,10 +1,15 @@
 // Where a particle starts, and where it goes. All of its choices are looked up by its id.
 part of bursts
 
-// Returns a particle's position and velocity at an age in microseconds.
-fn Emitter.body_at(self, birth: Birth, age: Int) -> Body {
-  drag = pick(@drag, birth.id, :drag)
-  @launch(birth.id, @nozzle(birth)).after((age * 1us).float_seconds(), @gravity, drag)
+// All that decides where one particle goes.
+type Flight { start: Body, gravity: Vec2<F64>, drag: F64 }
+
+// Returns the particle's position and velocity at an age in microseconds.
+fn Flight.at(self, age: Int) -> Body { @start.after((age * 1us).float_seconds(), @gravity, @drag) }
+
+fn Emitter.flight(self, birth: Birth) -> Flight {
+  start = @launch(birth.id, @nozzle(birth))
+  Flight { start, gravity: @gravity, drag: pick(@drag, birth.id, :drag) }
 }
 
 fn Emitter.rotation_at(self, id: u64, age: Int) -> F64 {
@@ -13,12 +18,12 @@ fn Emitter.rotation_at(self, id: u64, age: Int) -> F64 {
 
 // Returns the emitter's own position and velocity at a birth.
 fn Emitter.nozzle(self, birth: Birth) -> Body {
-  parent = birth.firing.body
-  position = parent.position + @position
-  if @path.is_empty() { return Body { position, velocity: parent.velocity } }
+  carrier = birth.carrier
+  position = carrier.position + @position
+  if @path.is_empty() { return Body { position, velocity: carrier.velocity } }
 
-  moved = along_path(@path, (birth.time - birth.firing.time) * 1us)
-  Body { position: position + moved.position, velocity: parent.velocity + moved.velocity }
+  moved = along_path(@path, birth.elapsed * 1us)
+  Body { position: position + moved.position, velocity: carrier.velocity + moved.velocity }
 }
 
 fn Emitter.launch(self, id: u64, nozzle: Body) -> Body {

@@ -43,7 +43,7 @@ spec fn Layer.fired_by(self, birth: Birth) -> Firing {
     key: dice.roll(birth.id, :children),
     parent: birth.id,
     time: capped(birth.time + birth.life),
-    body: @emitter.body_at(birth, birth.life),
+    body: @emitter.flight(birth).at(birth.life),
   }
 }
 
@@ -72,9 +72,11 @@ spec fn Origin.nth(self, schedule: Schedule, serial: Int) -> Birth {
   Birth {
     id,
     layer: @layer,
-    firing: @firing,
+    parent: @firing.parent,
     time: capped(@firing.time + schedule.due(serial)),
+    elapsed: capped(schedule.due(serial)),
     life: dice.between(dice.roll(id, :life), @life.low.micros(), @life.high.micros()),
+    carrier: @firing.body,
   }
 }
 

@@ -27,16 +27,30 @@ fn Run.birth(self, serial: i128) -> Birth {
 
   Origin { layer, life, firing, .. } = @origin
   id = @id(serial)
+  elapsed = @serials.birth_time(serial)
   Birth {
     id,
     layer,
-    firing,
-    time: firing.time + @serials.birth_time(serial),
+    parent: firing.parent,
+    time: firing.time + elapsed,
+    elapsed,
     life: dice.between(dice.roll(id, :life), life.low.micros(), life.high.micros()),
+    carrier: firing.body,
   }
 }
 
-type Birth { id: u64, layer: Size, firing: Firing, time: Length, life: Length }
+// A frame sorts one of these for each particle, so it keeps only what it needs of its firing.
+type Birth {
+  id: u64,
+  layer: Size,
+  parent: u64?,
+  time: Length,
+  // This is the time since its emitter fired.
+  elapsed: Length,
+  life: Length,
+  // This is the position and the velocity that its emitter's own are added to.
+  carrier: Body,
+}
 
 fn Birth.is_alive_at(self, now: Int) -> Bool { @time <= now < @time + @life }
 
@@ -265,11 +279,11 @@ fn Effect.follow(self, lineage: [Generation], run: Run, edit collector: any Coll
     var next = serial
     if not is_hit {
       useful = @next_useful_birth(lineage, birth.time)
-      next = schedule.born_before(useful - birth.firing.time).clamp(serial, end)
+      next = schedule.born_before(useful - run.origin.firing.time).clamp(serial, end)
       proof @followed_over_gap(lineage, run, serial, next)
     } else if collector.only_counts() {
       Stretch { until, brood } = @stretch_of_births(lineage, birth.time)
-      next = schedule.born_before(until - birth.firing.time).clamp(serial, end)
+      next = schedule.born_before(until - run.origin.firing.time).clamp(serial, end)
       proof @followed_over_stretch(lineage, run, serial, next, brood)
       collector.add_broods(next - serial, brood)
     }
@@ -289,6 +303,6 @@ fn Layer.death(self, birth: Birth) -> Firing {
     key: dice.roll(birth.id, :children),
     parent: birth.id,
     time: birth.time + birth.life,
-    body: @emitter.body_at(birth, birth.life),
+    body: @emitter.flight(birth).at(birth.life),
   }
 }
