@@ -30,19 +30,25 @@ fn Effect.stretch_of_births(self, lineage: [Generation], from: Length) -> Stretc
   if from >= span.to { return Stretch { until: endless, brood: 0 } }
   if lineage.size == 1 { return Stretch { until: span.to, brood: 1 } }
 
-  life = @layers[layer].emitter.life
+  (life, role) = (@layers[layer].emitter.life, @layers[lineage[1].layer].role)
+  (delay, shortest) = (role.delay(life), role.lasts(life.low.micros()))
 
   // allow(deep-input): This goes only as deep as the caller has nested its emitters.
-  deaths = @stretch_of_firings(lineage[1..], from + life.low.micros())
-  Stretch { until: (deaths.until - life.high.micros()).clamp(from, span.to), brood: deaths.brood }
+  Stretch { until, brood } = @stretch_of_firings(lineage[1..], from + delay.low.micros(), shortest)
+  Stretch { until: (until - delay.high.micros()).clamp(from, span.to), brood }
 }
 
-// Does the same for that generation's firings.
-fn Effect.stretch_of_firings(self, lineage: [Generation], from: Length) -> Stretch {
+// Does the same for that generation's firings, each of which lasts for at least `shortest`.
+fn Effect.stretch_of_firings(
+  self,
+  lineage: [Generation],
+  from: Length,
+  shortest: Length,
+) -> Stretch {
   proved require @is_lineage(lineage)
   claim result.until >= from
   claim every firing: Firing {
-    if from <= firing.time < result.until {
+    if from <= firing.time < result.until and firing.lasts >= shortest {
       @brood_of(lineage, @emitted(lineage[0].layer, firing)) == result.brood
     }
   }
@@ -54,11 +60,13 @@ fn Effect.stretch_of_firings(self, lineage: [Generation], from: Length) -> Stret
   var until: Length = endless, brood = 0
   for at, source in sources {
     invariant until >= from and every firing: Firing {
-      if from <= firing.time < until { @descended(lineage, firing, sources[..at]).size == brood }
+      if from <= firing.time < until and firing.lasts >= shortest {
+        @descended(lineage, firing, sources[..at]).size == brood
+      }
     }
 
     proof @broods_of_one_more_source(lineage, sources, at)
-    starts = @stretch_of_starts(lineage, source.schedule, from)
+    starts = @stretch_of_starts(lineage, source.schedule, from, shortest)
     if starts.until == from { return starts }
 
     until = min(until, starts.until)
@@ -75,6 +83,7 @@ fn Effect.stretch_of_starts(
   lineage: [Generation],
   schedule: Schedule,
   from: Length,
+  shortest: Length,
 ) -> Stretch {
   proved require @is_lineage(lineage)
   claim result.until >= from
@@ -97,6 +106,9 @@ fn Effect.stretch_of_starts(
     births = @stretch_of_births(lineage, from + serials.birth_time(serial))
     next = schedule.born_before(births.until - from)
     if next <= serial { return Stretch.empty(from) }
+
+    // A trail might end before these are all born, so its brood depends on its parent's life.
+    if births.brood > 0 and next > schedule.born_before(shortest) { return Stretch.empty(from) }
 
     proof @starts_lead_further(lineage, schedule, serial, next, from, until, brood, births)
     until = min(until, births.until - serials.birth_time(next - 1))

@@ -24,7 +24,7 @@ pub type Effect<Look: Owned> { layers: List<Layer<Look>>, tiers: List<List<Size>
 pub data Particle<Look: Owned> {
   // This is the same at every moment, for as long as the seed is.
   id: u64,
-  // This is the id of the particle whose death fired this one's emitter.
+  // This is the id of the particle whose death or trail made this one.
   parent: u64?,
   look: read Look,
   born: Duration,
@@ -50,7 +50,7 @@ pub TooManyToCount is Shown {
 // Checks the emitters, and fails with the first mistake that it finds.
 pub fn Effect.new(take emitters: List<Emitter<Look>>) -> Effect<Look> fails Invalid {
   var layers = List<Layer<Look>>()
-  add_layers(edit layers, emitters, parent: none, path: "emitters")
+  add_layers(edit layers, emitters, parent: none, role: :top, longest: endless, path: "emitters")
   Effect { layers, tiers: tiers_of(layers) }
 }
 

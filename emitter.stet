@@ -40,8 +40,11 @@ pub data Emitter<Look: Owned> {
   // These fire each time that one of this emitter's particles dies. Their times count from that
   // death, and their positions from where it happened.
   on_death: List<Emitter<Look>> = [],
+  // These ride on each of this emitter's particles, and make nothing at or after its death. Their
+  // times count from its birth, and their positions from wherever it is.
+  trails: List<Emitter<Look>> = [],
   // Particles start with this share, from 0 to 1, of the emitter's velocity. That's its path's plus
-  // the one that its parent died with.
+  // its parent's, which is the current one for a trail and the last one for a death child.
   inherit_velocity: F64 = 0.0,
 }
 

@@ -7,6 +7,17 @@ type Flight { start: Body, gravity: Vec2<F64>, drag: F64 }
 // Returns the particle's position and velocity at an age in microseconds.
 fn Flight.at(self, age: Int) -> Body { @start.after((age * 1us).float_seconds(), @gravity, @drag) }
 
+// What an emitter is attached to. A death child keeps its parent's last position and velocity, and
+// a trail rides along with its parent.
+type Mount = fixed(Body) | riding(Flight)
+
+fn Mount.at(self, elapsed: Int) -> Body {
+  match self {
+    :fixed(body) => body
+    :riding(flight) => flight.at(elapsed)
+  }
+}
+
 fn Emitter.flight(self, birth: Birth) -> Flight {
   start = @launch(birth.id, @nozzle(birth))
   Flight { start, gravity: @gravity, drag: pick(@drag, birth.id, :drag) }

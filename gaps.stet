@@ -16,11 +16,11 @@ fn Effect.next_useful_birth(self, lineage: [Generation], from: Length) -> Length
   if from >= span.to { return endless }
   if lineage.size == 1 { return from }
 
-  life = @layers[layer].emitter.life
+  delay = @layers[lineage[1].layer].role.delay(@layers[layer].emitter.life)
 
   // allow(deep-input): This goes only as deep as the caller has nested its emitters.
-  death = @next_useful_firing(lineage[1..], from + life.low.micros())
-  max(from, death - life.high.micros())
+  firing = @next_useful_firing(lineage[1..], from + delay.low.micros())
+  max(from, firing - delay.high.micros())
 }
 
 // Returns a time before which no firing of the first generation is useful, counting from `from`.

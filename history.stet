@@ -17,7 +17,7 @@ spec fn Effect.first_histories(self, seed: Int, layers: Int) -> [Birth] {
   }
 }
 
-// Every birth of one layer. A child layer fires once for each death in its parent layer.
+// Every birth of one layer. A child layer fires once for each birth in its parent layer.
 spec fn Effect.history(self, seed: Int, layer: Size) -> [Birth] {
   require layer < @layers.size
   decreases layer
@@ -28,22 +28,35 @@ spec fn Effect.history(self, seed: Int, layer: Size) -> [Birth] {
 
 spec fn opening(seed: Int) -> Firing {
   at_rest = Body { position: vec2(0.0, 0.0), velocity: vec2(0.0, 0.0) }
-  Firing { key: dice.branch(u64.wrap(seed), 0), parent: none, time: 0, body: at_rest }
+  key = dice.branch(u64.wrap(seed), 0)
+  Firing { key, parent: none, time: 0, lasts: endless, mount: :fixed(at_rest) }
 }
 
 spec fn Effect.offspring(self, parent: Size, child: Size, parents: [Birth]) -> [Birth] {
   require parent < @layers.size, child < @layers.size
 
-  parents.flat_map(birth => @emitted(child, @layers[parent].fired_by(birth)))
+  parents.flat_map(birth => @emitted(child, @layers[parent].fired_by(@layers[child].role, birth)))
 }
 
-// A particle fires its children when and where it dies.
-spec fn Layer.fired_by(self, birth: Birth) -> Firing {
+// A particle carries its trails from its birth until its death, and fires its other children when
+// and where it dies.
+spec fn Layer.fired_by(self, role: Role, birth: Birth) -> Firing {
+  if role is :trail {
+    return Firing {
+      key: dice.roll(birth.id, :trails),
+      parent: birth.id,
+      time: birth.time,
+      lasts: birth.life,
+      mount: :riding(@emitter.flight(birth)),
+    }
+  }
+
   Firing {
     key: dice.roll(birth.id, :children),
     parent: birth.id,
     time: capped(birth.time + birth.life),
-    body: @emitter.flight(birth).at(birth.life),
+    lasts: endless,
+    mount: :fixed(@emitter.flight(birth).at(birth.life)),
   }
 }
 
@@ -59,7 +72,7 @@ spec fn Effect.emitted_by(self, layer: Size, firing: Firing, source: Source) -> 
 
   key = dice.branch(firing.key, source.key)
   origin = Origin { layer, life: @layers[layer].emitter.life, firing, key }
-  origin.births(source.schedule, 0, source.schedule.born_before(endless))
+  origin.births(source.schedule, 0, source.schedule.born_before(firing.lasts))
 }
 
 // The particles whose serial numbers are from `first` until just before `end`.
@@ -76,7 +89,7 @@ spec fn Origin.nth(self, schedule: Schedule, serial: Int) -> Birth {
     time: capped(@firing.time + schedule.due(serial)),
     elapsed: capped(schedule.due(serial)),
     life: dice.between(dice.roll(id, :life), @life.low.micros(), @life.high.micros()),
-    carrier: @firing.body,
+    carrier: @firing.mount.at(capped(schedule.due(serial))),
   }
 }
 

@@ -6,6 +6,7 @@ part of bursts
 type Layer<Look: Owned> {
   emitter: Emitter<Look>,
   parent: Size?,
+  role: Role,
   sources: List<Source>,
   // All of its births are in this span, counted from when it fires.
   active: Span,
@@ -14,6 +15,18 @@ type Layer<Look: Owned> {
   claim every source in @sources {
     @active.from <= source.schedule.start and source.schedule.end <= @active.to
   }
+
+type Role = top | death_child | trail
+
+// Says how long after its parent's birth a child fires, given the parent's range of lives.
+fn Role.delay(self, life: Range<Duration>) -> Range<Duration> {
+  if self is :trail { exactly(0s) } else { life }
+}
+
+// Says how long a child goes on for once it has fired, if its parent has this life.
+fn Role.lasts(self, life: Length) -> Length {
+  if self is :trail { life } else { endless }
+}
 
 // One of an emitter's rates or bursts. Its key sets its particles' ids apart from the others'.
 type Source { key: u64, schedule: Schedule }
@@ -24,11 +37,14 @@ spec fn parents_come_first<Look: Owned>(layers: [Layer<Look>]) -> Bool {
   }
 }
 
-// Checks some emitters and all their descendants, and adds a layer for each.
+// Checks some emitters and all their descendants, and adds a layer for each. None of the emitters
+// can go on for more than `longest` after it fires.
 fn add_layers<Look: Owned>(
   edit layers: List<Layer<Look>>,
   take emitters: List<Emitter<Look>>,
   parent: Size?,
+  role: Role,
+  longest: Length,
   path: Str,
 ) fails Invalid {
   proved require parents_come_first(layers), if parent is some(index) { index < layers.size }
@@ -39,11 +55,14 @@ fn add_layers<Look: Owned>(
     var emitter = each
     check_emitter(emitter, "{path}[{place}]")
     children = replace(edit emitter.on_death, [])
-    sources = emitter.sources(place)
-    layers.push(Layer { emitter, parent, sources, active: active_span(sources) })
+    trails = replace(edit emitter.trails, [])
+    sources = emitter.sources(place, longest)
+    (index, life) = (layers.size, emitter.life.high.micros())
+    layers.push(Layer { emitter, parent, role, sources, active: active_span(sources) })
 
     // allow(deep-input): This goes only as deep as the caller has nested its emitters.
-    add_layers(edit layers, children, layers.size - 1, "{path}[{place}].on_death")
+    add_layers(edit layers, children, index, :death_child, endless, "{path}[{place}].on_death")
+    add_layers(edit layers, trails, index, :trail, life, "{path}[{place}].trails")
   }
 }
 
@@ -89,16 +108,18 @@ fn tiers_of<Look: Owned>(layers: [Layer<Look>]) -> List<List<Size>> {
 
 // `place` is the emitter's index in its list. Keys depend on nothing else, so that editing one
 // emitter, or adding a rate or a burst, doesn't reshuffle the other particles.
-fn Emitter.sources(self, place: Size) -> List<Source> {
+fn Emitter.sources(self, place: Size, longest: Length) -> List<Source> {
   rates_key = dice.branch(u64(place), 0)
   bursts_key = dice.branch(u64(place), 1)
   var sources = List<Source>()
   for index, rate in @rates {
-    sources.push(Source { key: dice.branch(rates_key, u64(index)), schedule: rate.schedule() })
+    schedule = rate.schedule().cut_at(longest)
+    sources.push(Source { key: dice.branch(rates_key, u64(index)), schedule })
   }
 
   for index, burst in @bursts {
-    sources.push(Source { key: dice.branch(bursts_key, u64(index)), schedule: burst.schedule() })
+    schedule = burst.schedule().cut_at(longest)
+    sources.push(Source { key: dice.branch(bursts_key, u64(index)), schedule })
   }
 
   // One that makes nothing would only widen the search for parents.

@@ -10,8 +10,9 @@ fn Span.new(from: Int, to: Int) -> Span { Span { from: max(from, 0), to: max(to,
 
 fn Span.is_empty(self) -> Bool { @to <= @from }
 
-// What set an emitter off: its parent's death, or else the start of the effect.
-type Firing { key: u64, parent: u64?, time: Length, body: Body }
+// What set an emitter off: its parent's birth or death, or else the start of the effect. It makes
+// nothing once `lasts` has passed.
+type Firing { key: u64, parent: u64?, time: Length, lasts: Length, mount: Mount }
 
 // What the particles of one source have in common, after one firing.
 type Origin { layer: Size, life: Range<Duration>, firing: Firing, key: u64 }
@@ -35,7 +36,7 @@ fn Run.birth(self, serial: i128) -> Birth {
     time: firing.time + elapsed,
     elapsed,
     life: dice.between(dice.roll(id, :life), life.low.micros(), life.high.micros()),
-    carrier: firing.body,
+    carrier: firing.mount.at(elapsed),
   }
 }
 
@@ -66,20 +67,19 @@ fn births_alive_at(now: Int, life: Range<Duration>) -> Span {
 }
 
 // Returns the span in which a parent must have been born, to have a child that's born in `span`.
-// `life` is the parent's, and `active` is the child layer's.
-fn births_of_parents(span: Span, life: Range<Duration>, active: Span) -> Span {
+// `delay` is from the parent's birth until the child layer fires, and `active` is that layer's.
+fn births_of_parents(span: Span, delay: Range<Duration>, active: Span) -> Span {
   claim every parent: Birth {
-    every delay in active.from..active.to {
-      if life.low.micros() <= parent.life <= life.high.micros()
-          and span.from <= parent.time + parent.life + delay < span.to {
-        result.from <= parent.time < result.to
+    every fired in parent.time + delay.low.micros()..=parent.time + delay.high.micros() {
+      every elapsed in active.from..active.to {
+        if span.from <= fired + elapsed < span.to { result.from <= parent.time < result.to }
       }
     }
   }
 
   Span.new(
-    span.from - life.high.micros() - (active.to - 1),
-    span.to - life.low.micros() - active.from,
+    span.from - delay.high.micros() - (active.to - 1),
+    span.to - delay.low.micros() - active.from,
   )
 }
 
@@ -144,8 +144,9 @@ fn Effect.search(self, seed: Int, layer: Size, span: Span, edit collector: any C
   claim collector.has_added(old collector, born_during(@history(seed, layer), span.from, span.to))
 
   lineage = @lineage(layer, span) else return
-  at_rest = Body { position: Vec2.zero(), velocity: Vec2.zero() }
-  start = Firing { key: dice.branch(u64.wrap(seed), 0), parent: none, time: 0, body: at_rest }
+  key = dice.branch(u64.wrap(seed), 0)
+  mount = Mount.fixed(resting_at(Vec2.zero()))
+  start = Firing { key, parent: none, time: 0, lasts: endless, mount }
   _ = @descend(lineage, start, edit collector)
 }
 
@@ -188,8 +189,8 @@ fn Effect.lineage(self, layer: Size, span: Span) -> List<Generation>? {
     }
 
     index = @layers[child.layer].parent else return lineage
-    life = @layers[index].emitter.life
-    parent = Generation { layer: index, span: births_of_parents(child.span, life, active) }
+    delay = @layers[child.layer].role.delay(@layers[index].emitter.life)
+    parent = Generation { layer: index, span: births_of_parents(child.span, delay, active) }
     spec shorter = lineage
     lineage.insert(0, parent)
     prove every seed: Int {
@@ -201,7 +202,7 @@ fn Effect.lineage(self, layer: Size, span: Span) -> List<Generation>? {
   }
 }
 
-// Fires the first generation's emitter, and follows each death down to the last generation. Returns
+// Fires the first generation's emitter, and follows each birth down to the last generation. Returns
 // whether it found any births there.
 fn Effect.descend(
   self,
@@ -220,6 +221,8 @@ fn Effect.descend(
   Generation { layer: index, span } = lineage[0]
   layer = @layers[index]
   proof @no_births_no_descendants(lineage, lineage[0].wanted([]))
+  from = min(span.from - firing.time, firing.lasts)
+  to = min(span.to - firing.time, firing.lasts)
   var has_found = false
   for at, source in layer.sources {
     invariant collector.has_added(old collector, @descended(lineage, firing, layer.sources[..at]))
@@ -227,7 +230,7 @@ fn Effect.descend(
     key = dice.branch(firing.key, source.key)
     run = Run {
       origin: Origin { layer: index, life: layer.emitter.life, firing, key },
-      serials: source.schedule.born_in(span.from - firing.time, span.to - firing.time),
+      serials: source.schedule.born_in(from, to),
     }
 
     // allow(deep-input): This goes only as deep as the caller has nested its emitters.
@@ -261,12 +264,13 @@ fn Effect.follow(self, lineage: [Generation], run: Run, edit collector: any Coll
   }
 
   layer = @layers[lineage[0].layer]
+  role = @layers[lineage[1].layer].role
   var serial = first, next_look = first, has_found = false
   while serial < end and not collector.has_enough() {
     invariant collector.has_added(old collector, @followed(lineage, run, serial))
 
     birth = run.birth(serial)
-    is_hit = @descend(lineage[1..], layer.death(birth), edit collector)
+    is_hit = @descend(lineage[1..], layer.fire(role, birth), edit collector)
     proof {
       @followed_one_more(lineage, run, serial)
       serials_are_in_order(schedule, serial)
@@ -296,13 +300,17 @@ fn Effect.follow(self, lineage: [Generation], run: Run, edit collector: any Coll
   has_found
 }
 
-fn Layer.death(self, birth: Birth) -> Firing {
-  claim identical(result, @fired_by(birth))
+// Returns how one of this layer's particles sets off a child that has this role.
+fn Layer.fire(self, role: Role, birth: Birth) -> Firing {
+  claim identical(result, @fired_by(role, birth))
 
-  Firing {
-    key: dice.roll(birth.id, :children),
-    parent: birth.id,
-    time: birth.time + birth.life,
-    body: @emitter.flight(birth).at(birth.life),
+  Birth { id, time, life, .. } = birth
+  flight = @emitter.flight(birth)
+  lasts = role.lasts(life)
+  if role is :trail {
+    Firing { key: dice.roll(id, :trails), parent: id, time, lasts, mount: :riding(flight) }
+  } else {
+    mount = Mount.fixed(flight.at(life))
+    Firing { key: dice.roll(id, :children), parent: id, time: time + life, lasts, mount }
   }
 }

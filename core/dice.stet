@@ -17,6 +17,7 @@ pub type Choice =
   | rotation
   | spin
   | children
+  | trails
 
 // Returns the key's numbered child. No two children of one key are equal.
 pub fn branch(key: u64, number: u64) -> u64 {

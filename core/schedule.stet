@@ -57,6 +57,16 @@ pub fn Schedule.born_before(self, time: Micros) -> Serial {
   }
 }
 
+// Leaves out the births at or after a time, and keeps the others as they are.
+pub fn Schedule.cut_at(self, limit: Length) -> Schedule {
+  claim every time: Micros { result.born_before(time) == @born_before(min(time, limit)) }
+  claim every serial: Serial {
+    if serial < @born_before(limit) { result.due(serial) == @due(serial) }
+  }
+
+  Schedule { ..self, end: limit.clamp(@start, @end) }
+}
+
 // Finds the particles that are born from `from` until just before `to`.
 pub fn Schedule.born_in(self, from: Micros, to: Micros) -> Serials {
   claim result.schedule == self

@@ -18,7 +18,8 @@ proof fn Effect.brood_of_one(self, lineage: [Generation], birth: Birth) {
     } else if lineage.size == 1 {
       1
     } else {
-      @brood_of(lineage[1..], @emitted(lineage[1].layer, @layers[parent.layer].fired_by(birth)))
+      firing = @layers[parent.layer].fired_by(@layers[lineage[1].layer].role, birth)
+      @brood_of(lineage[1..], @emitted(lineage[1].layer, firing))
     }
 
   if not (parent.span.from <= birth.time < parent.span.to) {

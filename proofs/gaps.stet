@@ -58,13 +58,14 @@ proof fn Effect.useless_births_have_no_descendants(self, lineage: [Generation], 
   if lineage.size > 1 {
     parent = lineage[0].layer
     child = lineage[1]
+    role = @layers[child.layer].role
     prove every birth in births {
       @are_useless(
         lineage[1..],
-        child.wanted(@emitted(child.layer, @layers[parent].fired_by(birth))),
+        child.wanted(@emitted(child.layer, @layers[parent].fired_by(role, birth))),
       )
     } by {
-      @useless_firing_emits_useless_births(lineage[1..], @layers[parent].fired_by(birth))
+      @useless_firing_emits_useless_births(lineage[1..], @layers[parent].fired_by(role, birth))
     }
 
     @useless_births_have_no_descendants(

@@ -112,7 +112,7 @@ proof fn Effect.wanted_parents_suffice(
   if births.last() is some(last) {
     earlier = births[..births.size - 1]
     @wanted_parents_suffice(parent, child, earlier)
-    firing = @layers[parent.layer].fired_by(last)
+    firing = @layers[parent.layer].fired_by(@layers[child.layer].role, last)
     @emitted_while_active(child.layer, firing)
     prove parent.span.from <= last.time < parent.span.to
       or child.wanted(@emitted(child.layer, firing)).size == 0

@@ -88,7 +88,8 @@ proof fn Effect.followed_further(self, lineage: [Generation], run: Run, from: In
 proof fn Effect.followed_one_more(self, lineage: [Generation], run: Run, serial: Int) {
   require @is_lineage(lineage), lineage.size > 1, run.serials.first <= serial
 
-  spec firing = @layers[lineage[0].layer].fired_by(run.origin.nth(run.serials.schedule, serial))
+  spec birth = run.origin.nth(run.serials.schedule, serial)
+  spec firing = @layers[lineage[0].layer].fired_by(@layers[lineage[1].layer].role, birth)
   claim identical(
     @followed(lineage, run, serial + 1),
     @followed(lineage, run, serial)
@@ -96,7 +97,6 @@ proof fn Effect.followed_one_more(self, lineage: [Generation], run: Run, serial:
   )
 
   @followed_further(lineage, run, serial, serial + 1)
-  birth = run.origin.nth(run.serials.schedule, serial)
   prove identical(
     @offspring(lineage[0].layer, lineage[1].layer, [birth]),
     @emitted(lineage[1].layer, firing),

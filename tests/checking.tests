@@ -87,3 +87,14 @@ test "a mistake in a grandchild is named by its path" {
   expect complaint(Emitter { ..plain(), on_death: [child] })
     == "on_death[0].on_death[1].looks is empty"
 }
+
+test "a mistake in a trail is named by its path" {
+  child = Emitter { ..plain(), trails: [plain(), Emitter { ..plain(), drag: exactly(-1.0) }] }
+  expect complaint(Emitter { ..plain(), on_death: [child] })
+    == "on_death[0].trails[1].drag is negative"
+
+  // This trail would never make anything.
+  lost = Emitter { ..plain(), path: [PathKey { time: -1s, offset: vec2(0.0, 0.0) }] }
+  expect complaint(Emitter { ..plain(), life: exactly(0s), trails: [lost] })
+    == "trails[0].path[0].time is negative"
+}
