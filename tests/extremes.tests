@@ -83,6 +83,28 @@ test "any mix of extremes stays finite, through three generations" (seed: Int) {
   }
 }
 
+// Each trail has a birth at its parent's birth, and another just before its death.
+fn with_any_trails(generations: Int) -> Emitter<Int> {
+  emitter = any_emitter(generations: 1)
+  if generations == 1 { return emitter }
+
+  life = sim.one_of([1us, 1s, longest / 3])
+  bursts = [Burst { count: 1 }, Burst { count: 1, at: life - 1us }]
+  trail = Emitter { ..with_any_trails(generations - 1), bursts }
+  Emitter { ..emitter, life: exactly(life), trails: [trail] }
+}
+
+test "any mix of extremes stays finite, through trails of trails" (seed: Int) {
+  effect = Effect.new([with_any_trails(generations: 3)])
+  births = effect.births(seed, 0s, longest)
+  expect births.size == 2 + 4 + 8 and births.all(is_finite)
+  for birth in births {
+    for age in [1us, birth.life / 2, birth.life - 1us] {
+      expect effect.particles_at(seed, birth.born + age).all(is_finite)
+    }
+  }
+}
+
 test "the largest numbers stay finite as they pile up over the generations" {
   generations = each(1, 2, 100)
   huge = vec2(1e100, 1e100)

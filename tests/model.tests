@@ -1,6 +1,7 @@
 // Compares generated effects with a model that steps through every microsecond. The model can't
 // know which life a particle draws, so it takes that from the births, and checks its range.
 import bursts { Burst, Effect, Emitter, Particle, Rate, between }
+import vectors { vec2 }
 
 const horizon = 40
 
@@ -10,9 +11,10 @@ type Time = Int where -3 <= it < horizon
 
 type Stream { count: Count, period: Tick, start: Tick, length: Tick?, is_burst: Bool }
 
-// A plan is the child of an earlier one, or else is at the top.
+// A plan is a trail or a death child of an earlier one, or else is at the top.
 type Plan {
   parent: Count,
+  is_trail: Bool,
   shortest: Tick,
   extra_life: Tick,
   priority: Count,
@@ -47,14 +49,21 @@ fn emitter(plans: [Plan], index: Int) -> Emitter<Int> {
     }
   }
 
+  children = children_of(plans, index)
   Emitter {
     looks: [index],
     life: between(plan.shortest * 1us, (plan.shortest + plan.extra_life) * 1us),
     rates,
     bursts,
     speed: between(1e5, 1e6),
+    gravity: vec2(0.0, 1e11),
+    drag: between(0.0, 1e5),
+    inherit_velocity: 0.5,
     priority: plan.priority,
-    on_death: children_of(plans, index).map(child => emitter(plans, child)),
+    on_death: children
+      .filter(child => not plans[child].is_trail)
+      .map(child => emitter(plans, child)),
+    trails: children.filter(child => plans[child].is_trail).map(child => emitter(plans, child)),
   }
 }
 
@@ -83,12 +92,18 @@ fn Stream.step_from(self, fired: Int) -> List<Int> {
   times
 }
 
-// Lists the (plan, time) of each birth that a death should lead to directly.
-fn offspring(plans: [Plan], parent: Int?, fired: Int) -> List<(Int, Int)> {
+// Lists the (plan, time) of each birth that a particle should lead to directly.
+fn offspring(plans: [Plan], parent: Int?, born: Int, died: Int) -> List<(Int, Int)> {
   var births = List<(Int, Int)>()
   for child in children_of(plans, parent) {
     for stream in plans[child].all_streams() {
-      births.append(stream.step_from(fired).map(time => (child, time)))
+      times = if parent is not none and plans[child].is_trail {
+        stream.step_from(born).filter(time => time < died)
+      } else {
+        stream.step_from(died)
+      }
+
+      births.append(times.map(time => (child, time)))
     }
   }
 
@@ -105,15 +120,28 @@ test "the births are those that stepping through time gives" (seed: Int, drawn: 
     by_parent.get_or_insert(birth.parent, []).push((birth.look, birth.born.micros()))
   }
 
-  expect (by_parent.swap_remove(none) else []).sorted() == offspring(plans, none, 0)
+  expect (by_parent.swap_remove(none) else []).sorted() == offspring(plans, none, born: 0, died: 0)
   for birth in births {
     plan = plans[birth.look]
     expect plan.shortest <= birth.life.micros() <= plan.shortest + plan.extra_life
-    expected = offspring(plans, birth.look, (birth.born + birth.life).micros())
+    expected = offspring(plans, birth.look, birth.born.micros(), (birth.born + birth.life).micros())
     expect (by_parent.swap_remove(birth.id) else []).sorted() == expected
   }
 
   expect by_parent.is_empty()
+}
+
+test "a trail particle starts exactly where its parent is seen then" (seed: Int, drawn: Plans) {
+  plans = listed([drawn.0, drawn.1], drawn.2)
+  effect = effect_of(plans)
+  for tick in 0..horizon {
+    now = tick * 1us
+    places = Map.of(effect.particles_at(seed, now), particle => (particle.id, particle.position))
+    for birth in effect.births(seed, now, now + 1us) {
+      parent = birth.parent else continue
+      if plans[birth.look].is_trail { expect places.get(parent) == birth.position }
+    }
+  }
 }
 
 test "births in adjoining spans add up" (seed: Int, drawn: Plans, cuts: [Time; 3]) {

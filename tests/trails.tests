@@ -147,3 +147,27 @@ test "lengthening a parent's life only adds to its trail" {
   ids = Set.of(kept.map(birth => birth.id))
   expect kept.size > 4000 and long.births(1, 0s, 1h).filter(birth => ids.has(birth.id)) == kept
 }
+
+test "a trail starts exactly where its parent is, when that came from a path and a death" (
+  seed: Int,
+) {
+  wanderer = Emitter {
+    ..late_rocket([]).trails[0],
+    life: between(0s, 1s),
+    rates: [Rate { count: 4, until: 1s }],
+    shape: :disc(3.0),
+    aim: :forward,
+    speed: between(5.0, 10.0),
+    gravity: vec2(1.0, 3.0),
+    drag: between(0.0, 2.0),
+  }
+
+  middle = Emitter { ..wanderer, trails: [Emitter { ..tail(), looks: ["mark"] }] }
+  effect = Effect.new([Emitter { ..wanderer, on_death: [middle], trails: [middle] }])
+  marks = effect.births(seed, 0s, 1m).filter(birth => birth.look == "mark")
+  expect marks.size >= 16
+  for mark in marks {
+    seen = effect.particles_at(seed, mark.born)
+    expect seen.first_where(particle => particle.id == mark.parent)?.position == mark.position
+  }
+}
