@@ -65,6 +65,42 @@ test "the lives of the parents may differ" {
   expect 3800 < effect.particles_at(1, 2 * year).size < 4200
 }
 
+fn tail(until: Duration? = none) -> Emitter<Text> {
+  Emitter { ..once(), life: exactly(500ms), bursts: [], rates: [Rate { count: 100, until }] }
+}
+
+test "trails that are over cost nothing, though they have no end of their own" {
+  rockets = Emitter { ..once(), bursts: [], rates: [Rate { count: 10 }], trails: [tail()] }
+  effect = Effect.new([rockets])
+  expect effect.particles_at(1, each(1000h, 30_000 * year)).size == 510
+}
+
+test "the spent part of a long trail costs nothing" {
+  (life, time) = each((1000h, 999h), (30_000 * year, 29_000 * year))
+  effect = Effect.new([Emitter { ..once(), life: between(life, life + 1h), trails: [tail()] }])
+  expect effect.particles_at(1, time).size == 51
+  expect effect.births(1, time, time + 1s).size == 100
+}
+
+// The budget leaves out the parents themselves, of which billions are alive.
+test "a trail that's over or waiting costs nothing while its parent lives on" {
+  (trail, count) = each((once(), 1000), (twice(100h), 2000), (repeating(year), 3000))
+  trails = [Emitter { ..trail, priority: 1 }]
+  parents = Emitter { ..stream_of(once()), life: exactly(3 * year), on_death: [], trails }
+  effect = Effect.new([parents])
+  shown = effect.particles_at(1, 10 * year, budget: count)
+  expect shown.count(particle => particle.life == 1s) == count
+  expect effect.births(1, 10 * year, 10 * year + 1s).size == 1000 + count
+}
+
+test "a gap is skipped below a trail, and above one" {
+  below = Emitter { ..once(), trails: [Emitter { ..once(), on_death: [twice(year)] }] }
+  expect_alive(stream_of(below), 2 * year, 1000 + 1000 + 1000 + 2000)
+
+  above = Emitter { ..twice(year), trails: [once()] }
+  expect_alive(stream_of(above), 2 * year, 1000 + 2000 + 2000)
+}
+
 type Few = Int where 1 <= it <= 3
 type Short = Int where 0 <= it <= 5
 type Long = Int where 0 <= it <= 400
@@ -95,4 +131,30 @@ test "skipping loses nothing at the edge of a gap" (seed: Int, plans: [(Plan, Bo
   }
 
   expect joined == everything
+}
+
+test "skipping loses nothing at the edge of a gap in a trail" (
+  seed: Int,
+  plans: [(Plan, Bool); 3],
+  lives: (Long, Long),
+  is_in_middle: Bool,
+) {
+  life = between(lives.0 * 1us, (lives.0 + lives.1) * 1us)
+  var emitters = List<Emitter<Text>>()
+  for index, (plan, is_rate) in plans {
+    emitters = if index == 1 + Int(is_in_middle) {
+      [Emitter { ..plan.emitter(is_rate, []), life, trails: emitters }]
+    } else {
+      [plan.emitter(is_rate, emitters)]
+    }
+  }
+
+  effect = Effect.new(emitters)
+  everything = effect.births(seed, 0s, 800us)
+  var joined = effect.births(seed, 0s, 0s)
+  for tick in 0..800 {
+    joined.append(effect.births(seed, tick * 1us, (tick + 1) * 1us))
+  }
+
+  expect joined == everything and effect.count_births(seed, 0s, 800us) == everything.size
 }
