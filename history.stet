@@ -70,9 +70,15 @@ spec fn Effect.emitted(self, layer: Size, firing: Firing) -> [Birth] {
 spec fn Effect.emitted_by(self, layer: Size, firing: Firing, source: Source) -> [Birth] {
   require layer < @layers.size
 
-  key = dice.branch(firing.key, source.key)
-  origin = Origin { layer, life: @layers[layer].emitter.life, firing, key }
+  origin = @origin_of(layer, firing, source)
   origin.births(source.schedule, 0, source.schedule.born_before(firing.lasts))
+}
+
+spec fn Effect.origin_of(self, layer: Size, firing: Firing, source: Source) -> Origin {
+  require layer < @layers.size
+
+  key = dice.branch(firing.key, source.key)
+  Origin { layer, life: @layers[layer].emitter.life, firing, key }
 }
 
 // The particles whose serial numbers are from `first` until just before `end`.

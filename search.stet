@@ -227,19 +227,20 @@ fn Effect.descend(
   for at, source in layer.sources {
     invariant collector.has_added(old collector, @descended(lineage, firing, layer.sources[..at]))
 
-    key = dice.branch(firing.key, source.key)
-    run = Run {
-      origin: Origin { layer: index, life: layer.emitter.life, firing, key },
-      serials: source.schedule.born_in(from, to),
+    serials = source.schedule.born_in(from, to)
+    proof {
+      @origin_of(index, firing, source).run_is_all_of_span(serials, span)
+      @descended_one_more(lineage, firing, layer.sources, at)
     }
+
+    // Most of a long list of bursts have nothing in the span, and a run copies the firing.
+    if serials.first == serials.end { continue }
+
+    key = dice.branch(firing.key, source.key)
+    run = Run { origin: Origin { layer: index, life: layer.emitter.life, firing, key }, serials }
 
     // allow(deep-input): This goes only as deep as the caller has nested its emitters.
     if @follow(lineage, run, edit collector) { has_found = true }
-
-    proof {
-      run.is_all_of_span(span)
-      @descended_one_more(lineage, firing, layer.sources, at)
-    }
   }
 
   has_found
@@ -270,7 +271,10 @@ fn Effect.follow(self, lineage: [Generation], run: Run, edit collector: any Coll
     invariant collector.has_added(old collector, @followed(lineage, run, serial))
 
     birth = run.birth(serial)
-    is_hit = @descend(lineage[1..], layer.fire(role, birth), edit collector)
+
+    // It takes much less to see that a trail is over than to work out its parent's flight.
+    is_over = role is :trail and birth.time + birth.life <= lineage[1].span.from
+    is_hit = not is_over and @descend(lineage[1..], layer.fire(role, birth), edit collector)
     proof {
       @followed_one_more(lineage, run, serial)
       serials_are_in_order(schedule, serial)

@@ -25,22 +25,25 @@ proof fn Origin.births_join(self, schedule: Schedule, first: Int, middle: Int, e
 }
 
 // A run is the part of its source's births that's in the span it was made for.
-proof fn Run.is_all_of_span(self, span: Span) {
-  spec schedule = @serials.schedule
-  spec fired = @origin.firing.time
-  spec all = @origin.births(schedule, 0, schedule.born_before(endless))
+proof fn Origin.run_is_all_of_span(self, serials: Serials, span: Span) {
+  spec schedule = serials.schedule
+  spec all = @births(schedule, 0, schedule.born_before(@firing.lasts))
+  spec run = @births(schedule, serials.first, serials.end)
 
-  require @serials == schedule.born_in(span.from - fired, span.to - fired)
+  require serials == schedule.born_in(
+    min(span.from - @firing.time, @firing.lasts),
+    min(span.to - @firing.time, @firing.lasts),
+  )
 
-  claim identical(@births(), born_during(all, span.from, span.to))
+  claim identical(run, born_during(all, span.from, span.to))
 
-  (first, end, last) = (@serials.first, @serials.end, schedule.born_before(endless))
+  (first, end, last) = (serials.first, serials.end, schedule.born_before(@firing.lasts))
   prove first <= end <= last
-  @origin.births_join(schedule, 0, first, last)
-  @origin.births_join(schedule, first, end, last)
-  prove born_during(@origin.births(schedule, 0, first), span.from, span.to).size == 0
-  prove born_during(@origin.births(schedule, end, last), span.from, span.to).size == 0
-  prove identical(born_during(@births(), span.from, span.to), @births())
+  @births_join(schedule, 0, first, last)
+  @births_join(schedule, first, end, last)
+  prove born_during(@births(schedule, 0, first), span.from, span.to).size == 0
+  prove born_during(@births(schedule, end, last), span.from, span.to).size == 0
+  prove identical(born_during(run, span.from, span.to), run)
 }
 
 proof fn Effect.descendants_join(self, lineage: [Generation], early: [Birth], late: [Birth]) {
