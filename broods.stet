@@ -93,6 +93,7 @@ fn Effect.stretch_of_starts(
     schedule.born_before(endless),
     from,
     result.until,
+    shortest,
     result.brood,
   )
   decreases (lineage.size, 1)
@@ -101,7 +102,7 @@ fn Effect.stretch_of_starts(
   serials = schedule.born_in(0, lineage[0].span.to - from)
   var serial = serials.first, until: Length = endless, brood = 0
   while serial < serials.end {
-    invariant @starts_lead_to(lineage, schedule, serial, from, until, brood)
+    invariant @starts_lead_to(lineage, schedule, serial, from, until, shortest, brood)
 
     births = @stretch_of_births(lineage, from + serials.birth_time(serial))
     next = schedule.born_before(births.until - from)
@@ -110,13 +111,15 @@ fn Effect.stretch_of_starts(
     // A trail might end before these are all born, so its brood depends on its parent's life.
     if births.brood > 0 and next > schedule.born_before(shortest) { return Stretch.empty(from) }
 
-    proof @starts_lead_further(lineage, schedule, serial, next, from, until, brood, births)
+    proof @starts_lead_further(
+      lineage, schedule, serial, next, from, until, shortest, brood, births,
+    )
     until = min(until, births.until - serials.birth_time(next - 1))
     brood = with_broods(brood, next - serial, births.brood) else return Stretch.empty(from)
     serial = next
   }
 
-  proof @late_births_add_nothing(lineage, schedule, serial, from, until, brood)
+  proof @late_births_add_nothing(lineage, schedule, serial, from, until, shortest, brood)
   Stretch { until, brood }
 }
 

@@ -276,6 +276,10 @@ fn Effect.follow(self, lineage: [Generation], run: Run, edit collector: any Coll
     is_over = role is :trail and birth.time + birth.life <= lineage[1].span.from
     is_hit = not is_over and @descend(lineage[1..], layer.fire(role, birth), edit collector)
     proof {
+      if is_over {
+        @ended_trail_has_no_descendants(lineage[1..], layer.fired_by(role, birth))
+      }
+
       @followed_one_more(lineage, run, serial)
       serials_are_in_order(schedule, serial)
     }

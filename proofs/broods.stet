@@ -59,8 +59,13 @@ proof fn Effect.broods_of_one_more_source(self, lineage: [Generation], sources: 
   }
 }
 
-// Says that a schedule's first `count` particles lead to `brood` births, if it's fired at any time
-// from `from` until just before `until`.
+// Those of a schedule's first `count` particles that are born while their firing lasts.
+spec fn Origin.first_births(self, schedule: Schedule, count: Int) -> [Birth] {
+  @births(schedule, 0, min(count, schedule.born_before(@firing.lasts)))
+}
+
+// Says that those lead to `brood` births, if the schedule is fired at any time from `from` until
+// just before `until`, and for at least `shortest`.
 spec fn Effect.starts_lead_to(
   self,
   lineage: [Generation],
@@ -68,13 +73,14 @@ spec fn Effect.starts_lead_to(
   count: Int,
   from: Int,
   until: Int,
+  shortest: Length,
   brood: Int,
 ) -> Bool {
   require @is_lineage(lineage)
 
   every origin: Origin {
-    if @is_fired_during(lineage, origin, from, until) {
-      @brood_of(lineage, origin.births(schedule, 0, count)) == brood
+    if @is_fired_during(lineage, origin, from, until, shortest) {
+      @brood_of(lineage, origin.first_births(schedule, count)) == brood
     }
   }
 }
@@ -85,10 +91,13 @@ spec fn Effect.is_fired_during(
   origin: Origin,
   from: Int,
   until: Int,
+  shortest: Length,
 ) -> Bool {
   require @is_lineage(lineage)
 
-  origin.life == @layers[lineage[0].layer].emitter.life and from <= origin.firing.time < until
+  origin.life == @layers[lineage[0].layer].emitter.life
+    and from <= origin.firing.time < until
+    and origin.firing.lasts >= shortest
 }
 
 proof fn Effect.brood_of_longer_run(
@@ -100,14 +109,18 @@ proof fn Effect.brood_of_longer_run(
   next: Int,
   brood: Int,
 ) {
-  require @is_lineage(lineage), 0 <= serial <= next
-  require every each in serial..next { @brood_of(lineage, [origin.nth(schedule, each)]) == brood }
-  claim @brood_of(lineage, origin.births(schedule, 0, next))
-    == @brood_of(lineage, origin.births(schedule, 0, serial)) + (next - serial) * brood
+  spec made = schedule.born_before(origin.firing.lasts)
 
-  origin.births_join(schedule, 0, serial, next)
-  @broods_add_up(lineage, origin.births(schedule, 0, serial), origin.births(schedule, serial, next))
-  @equal_broods_multiply(lineage, origin.births(schedule, serial, next), brood)
+  require @is_lineage(lineage), 0 <= serial <= next, brood == 0 or next <= made
+  require every each in serial..next { @brood_of(lineage, [origin.nth(schedule, each)]) == brood }
+
+  claim @brood_of(lineage, origin.first_births(schedule, next))
+    == @brood_of(lineage, origin.first_births(schedule, serial)) + (next - serial) * brood
+
+  (middle, end) = (min(serial, made), min(next, made))
+  origin.births_join(schedule, 0, middle, end)
+  @broods_add_up(lineage, origin.births(schedule, 0, middle), origin.births(schedule, middle, end))
+  @equal_broods_multiply(lineage, origin.births(schedule, middle, end), brood)
 }
 
 // The particles from `serial` until just before `next` are all born in one stretch.
@@ -119,11 +132,13 @@ proof fn Effect.starts_lead_further(
   next: Serial,
   from: Length,
   until: Length,
+  shortest: Length,
   brood: Int,
   stretch: Stretch,
 ) {
   require @is_lineage(lineage), serial < next
-  require @starts_lead_to(lineage, schedule, serial, from, until, brood)
+  require stretch.brood == 0 or next <= schedule.born_before(shortest)
+  require @starts_lead_to(lineage, schedule, serial, from, until, shortest, brood)
   require every birth: Birth {
     if @layers[lineage[0].layer].allows(birth)
         and from + schedule.due(serial) <= birth.time < stretch.until {
@@ -133,13 +148,13 @@ proof fn Effect.starts_lead_further(
 
   spec sooner = min(until, stretch.until - schedule.due(next - 1))
   spec total = brood + (next - serial) * stretch.brood
-  claim @starts_lead_to(lineage, schedule, next, from, sooner, total)
+  claim @starts_lead_to(lineage, schedule, next, from, sooner, shortest, total)
 
   serials_are_in_order(schedule, serial)
   serials_are_in_order(schedule, next - 1)
   prove every origin: Origin {
-    if @is_fired_during(lineage, origin, from, sooner) {
-      @brood_of(lineage, origin.births(schedule, 0, next)) == total
+    if @is_fired_during(lineage, origin, from, sooner, shortest) {
+      @brood_of(lineage, origin.first_births(schedule, next)) == total
     }
   } by {
     @brood_of_longer_run(lineage, origin, schedule, serial, next, stretch.brood)
@@ -154,18 +169,19 @@ proof fn Effect.late_births_add_nothing(
   serial: Serial,
   from: Length,
   until: Length,
+  shortest: Length,
   brood: Int,
 ) {
   spec all = schedule.born_before(endless)
 
   require @is_lineage(lineage), schedule.born_before(lineage[0].span.to - from) <= serial <= all
-  require @starts_lead_to(lineage, schedule, serial, from, until, brood)
+  require @starts_lead_to(lineage, schedule, serial, from, until, shortest, brood)
 
-  claim @starts_lead_to(lineage, schedule, all, from, until, brood)
+  claim @starts_lead_to(lineage, schedule, all, from, until, shortest, brood)
 
   prove every origin: Origin {
-    if @is_fired_during(lineage, origin, from, until) {
-      @brood_of(lineage, origin.births(schedule, 0, all)) == brood
+    if @is_fired_during(lineage, origin, from, until, shortest) {
+      @brood_of(lineage, origin.first_births(schedule, all)) == brood
     }
   } by {
     @brood_of_longer_run(lineage, origin, schedule, serial, all, 0)

@@ -9,9 +9,11 @@ spec fn Effect.is_useless_birth(self, lineage: [Generation], time: Int) -> Bool 
   Generation { layer, span } = lineage[0]
   if time < span.from or time >= span.to { return true }
 
-  life = @layers[layer].emitter.life
-  lineage.size > 1 and every death in time + life.low.micros()..=time + life.high.micros() {
-    @is_useless_firing(lineage[1..], death)
+  if lineage.size == 1 { return false }
+
+  delay = @layers[lineage[1].layer].role.delay(@layers[layer].emitter.life)
+  every fired in time + delay.low.micros()..=time + delay.high.micros() {
+    @is_useless_firing(lineage[1..], fired)
   }
 }
 

@@ -99,7 +99,7 @@ proof fn Effect.wanted_parents_suffice(
   require every birth in births { @layers[parent.layer].allows(birth) }
   require parent.span == births_of_parents(
     child.span,
-    @layers[parent.layer].emitter.life,
+    @layers[child.layer].role.delay(@layers[parent.layer].emitter.life),
     @layers[child.layer].active,
   )
 
@@ -117,4 +117,25 @@ proof fn Effect.wanted_parents_suffice(
     prove parent.span.from <= last.time < parent.span.to
       or child.wanted(@emitted(child.layer, firing)).size == 0
   }
+}
+
+proof fn Effect.emitted_while_it_lasts(self, layer: Size, firing: Firing) {
+  require layer < @layers.size
+  claim every birth in @emitted(layer, firing) {
+    birth.parent == firing.parent
+      and birth.elapsed < firing.lasts
+      and birth.time == capped(firing.time + birth.elapsed)
+      and identical(birth.carrier, firing.mount.at(birth.elapsed))
+  }
+}
+
+// A search needn't fire a trail that's over before its span starts.
+proof fn Effect.ended_trail_has_no_descendants(self, lineage: [Generation], firing: Firing) {
+  require @is_lineage(lineage), firing.time + firing.lasts <= lineage[0].span.from
+
+  spec wanted = lineage[0].wanted(@emitted(lineage[0].layer, firing))
+  claim @descendants(lineage, wanted).size == 0
+
+  @emitted_while_it_lasts(lineage[0].layer, firing)
+  @no_births_no_descendants(lineage, wanted)
 }
