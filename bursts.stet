@@ -140,6 +140,9 @@ fn Effect.particle(self, birth: Birth, age: Int) -> Particle<Look> {
   claim result.id == birth.id and result.parent == birth.parent
   claim result.born == birth.time * 1us and result.life == birth.life * 1us
   claim result.age == age * 1us
+  claim if birth.layer < @layers.size and 0 <= age <= endless {
+    identical(Body { position: result.position, velocity: result.velocity }, @seen_at(birth, age))
+  }
 
   emitter = @layers[birth.layer].emitter
   body = emitter.flight(birth).at(age)

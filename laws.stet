@@ -65,6 +65,38 @@ pub proof fn Effect.the_living_are_all_seen(
   @listed_are_shown(seed, from.micros(), to.micros(), time.micros())
 }
 
+// A trail particle is born only while the parent that it names is alive, and its emitter counts
+// from the very position and velocity that the parent is seen with then.
+pub proof fn Effect.trails_ride_on_their_parents(self, seed: Int, trail: Size, parents: Size) {
+  require trail < @layers.size, @layers[trail].role is :trail, @layers[trail].parent == parents
+  claim every birth in born_during(@history(seed, trail), 0, endless) {
+    any parent in @history(seed, parents) {
+      birth.parent == parent.id
+        and parent.time <= birth.time < parent.time + parent.life
+        and identical(birth.carrier, @seen_at(parent, birth.time - parent.time))
+    }
+  }
+
+  @history_is_allowed(seed, parents)
+  prove every parent in @history(seed, parents) {
+    every birth in @emitted(trail, @layers[parents].fired_by(:trail, parent)) {
+      birth.time == endless
+        or (birth.parent == parent.id
+          and parent.time <= birth.time < parent.time + parent.life
+          and identical(birth.carrier, @seen_at(parent, birth.time - parent.time)))
+    }
+  } by {
+    @emitted_while_it_lasts(trail, @layers[parents].fired_by(:trail, parent))
+  }
+}
+
+// The position and the velocity that a particle is shown with at an age.
+spec fn Effect.seen_at(self, birth: Birth, age: Int) -> Body {
+  require birth.layer < @layers.size
+
+  @layers[birth.layer].emitter.flight(birth).at(capped(age))
+}
+
 spec fn is_same_particle<Look: Owned>(a: Particle<Look>, b: Particle<Look>) -> Bool {
   (a.id, a.parent, a.born, a.life) == (b.id, b.parent, b.born, b.life) and identical(a.look, b.look)
 }
