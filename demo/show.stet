@@ -1,6 +1,7 @@
-// The demo's effect: fireworks over a smoking campfire, between two confetti cannons. Distances are
-// in pixels, and y points down.
-import bursts { Burst, Curve, Emitter, Rate, between, exactly }
+// The demo's effect: rockets with tails and a sparkler over a smoking campfire, between two
+// confetti cannons. Distances are in pixels, and y points down.
+import bursts { Burst, Curve, Emitter, PathKey, Rate, between, exactly }
+import math { tau }
 import vectors { vec2 }
 
 pub const width = 800
@@ -20,6 +21,7 @@ pub fn emitters() -> List<Emitter<Look>> {
     embers(),
     confetti(0.0, -55.0),
     confetti(F64(width), -125.0),
+    sparkler(),
   ]
 }
 
@@ -35,6 +37,21 @@ fn rockets(color: Str, first: Duration, x: F64) -> Emitter<Look> {
     size: Curve.level(3.0),
     priority: 1,
     on_death: [stars(color)],
+    trails: [tail()],
+  }
+}
+
+fn tail() -> Emitter<Look> {
+  Emitter {
+    looks: ["#ffb53d", "#ffe2a8"].map(color => Look { color, form: :streak }),
+    life: between(300ms, 700ms),
+    rates: [Rate { count: 200 }],
+    aim: :forward,
+    direction: between(160.0, 200.0),
+    speed: between(30.0, 90.0),
+    drag: exactly(2.0),
+    size: Curve.ramp(2.5, 0.5),
+    opacity: Curve.ramp(1.0, 0.0),
   }
 }
 
@@ -110,5 +127,27 @@ fn confetti(x: F64, direction: F64) -> Emitter<Look> {
     spin: between(-400.0, 400.0),
     size: Curve.level(8.0),
     opacity: Curve { keys: [(0.8, 1.0), (1.0, 0.0)] },
+  }
+}
+
+// This is waved in a figure of eight, every two seconds, until it burns out after a minute.
+fn sparkler() -> Emitter<Look> {
+  path = List.filled_by(3001, index => {
+    time = index * 20ms
+    angle = tau * time.float_seconds() / 2.0
+    PathKey { time, offset: vec2(90.0 * angle.sin(), 35.0 * (2.0 * angle).sin()) }
+  })
+
+  Emitter {
+    looks: ["#fff", "#cfe8ff"].map(color => Look { color, form: :streak }),
+    life: between(300ms, 1200ms),
+    rates: [Rate { count: 400, until: 1m }],
+    position: vec2(400.0, 330.0),
+    path,
+    speed: between(10.0, 70.0),
+    inherit_velocity: 0.1,
+    drag: exactly(6.0),
+    size: Curve.ramp(2.0, 0.8),
+    opacity: Curve.ramp(1.0, 0.0),
   }
 }
