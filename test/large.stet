@@ -1,5 +1,6 @@
 // Checks the three promises on an effect that's far larger than the tests' own, a year into it.
-import bursts { Burst, Effect, Emitter, Rate, between, exactly }
+import bursts { Burst, Effect, Emitter, PathKey, Rate, between, exactly }
+import vectors { vec2 }
 
 // Billions of these parents have died by the thousandth hour, and a million of their children are
 // alive then.
@@ -11,6 +12,15 @@ fn hourly_echoes() -> Effect<Int> {
   }
 
   Effect.new([Emitter { ..echo, bursts: [], rates: [Rate { count: 1000 }], on_death: [echo] }])
+}
+
+// Rockets are launched from along a path of a million keys, and a million particles of their tails
+// are alive at any moment.
+fn comets() -> Effect<Int> {
+  tail = Emitter<Int> { looks: [1], life: exactly(1s), rates: [Rate { count: 100 }] }
+  path =
+    List.filled_by(1_000_000, hour => PathKey { time: hour * 1h, offset: vec2(F64(hour), 0.0) })
+  Effect.new([Emitter { ..tail, rates: [Rate { count: 10_000 }], path, trails: [tail] }])
 }
 
 fn main() -> u8 {
@@ -29,6 +39,8 @@ fn main() -> u8 {
   births = effect.births(1, now, now + 1s)
   halves = effect.births(1, now, now + 333ms) + effect.births(1, now + 333ms, now + 1s)
   echoes = hourly_echoes()
+  tails = comets()
+  trailing = tails.particles_at(1, now)
   checks = [
     ("about a million are alive", 990_000 < everything.size < 1_010_000),
     ("ids are distinct", Set.of(everything.map(particle => particle.id)).size == everything.size),
@@ -37,6 +49,10 @@ fn main() -> u8 {
     ("a minute's births are counted", effect.count_births(1, now, now + 1m) == 30_000_000),
     ("the moment is unchanged", effect.particles_at(1, now) == everything),
     ("quiet hours are skipped", echoes.particles_at(1, 1000h).size == 1_001_000),
+    ("spent trails are skipped", trailing.size == 1_010_000),
+    ("trails follow the path", trailing.all(particle => particle.position.x.is_near(8760.0, 1e-3))),
+    ("a budget keeps the start of trails", tails.particles_at(1, now, 5000) == trailing[..5000]),
+    ("trails are counted", tails.count_births(1, 1h, now) == 8759 * 3600 * 1_010_000),
   ]
 
   for (name, has_passed) in checks {
