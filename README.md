@@ -41,7 +41,59 @@ fn main() {
 05e16bf32b1f7ff4: gold at 35, -273
 ```
 
-demo/ draws fireworks, smoke and confetti. This writes its picture at 2.6 seconds, with at most 2,000 particles:
+A trail rides on each of an emitter's particles, and a path moves the emitter itself. Here's a rocket with a tail, and a sparkler that crosses the screen:
+
+```stet
+import vectors { vec2 }
+import local/bursts { Burst, Effect, Emitter, PathKey, Rate, exactly }
+
+fn main() {
+  tail = Emitter<Text> {
+    looks: ["tail"],
+    life: exactly(500ms),
+    rates: [Rate { count: 4 }],
+    aim: :forward,
+    direction: exactly(180.0),
+    speed: exactly(60.0),
+  }
+
+  rocket = Emitter<Text> {
+    looks: ["rocket"],
+    life: exactly(2s),
+    bursts: [Burst { count: 1 }],
+    direction: exactly(-60.0),
+    speed: exactly(300.0),
+    priority: 1,
+    trails: [tail],
+  }
+
+  sparkler = Emitter<Text> {
+    looks: ["spark"],
+    life: exactly(500ms),
+    rates: [Rate { count: 4 }],
+    path: [
+      PathKey { time: 0s, offset: vec2(0.0, 50.0) },
+      PathKey { time: 2s, offset: vec2(400.0, 50.0) },
+    ],
+    inherit_velocity: 0.2,
+  }
+
+  effect = Effect.new([rocket, sparkler])
+  for particle in effect.particles_at(seed: 7, time: 1s) {
+    (x, y) = (particle.position.x.round(), particle.position.y.round())
+    Console.print("{particle.id.hex(16)}: {particle.look} at {x}, {y}")
+  }
+}
+```
+```text
+983a24108f992ef2: rocket at 150, -260
+06a349e4d609fc68: tail at 105, -182
+1ba93c79021a3324: spark at 160, 50
+66d6d8624f4934a2: tail at 150, -260
+ff4e248668ec1ee2: spark at 200, 50
+```
+
+demo/ draws rockets with tails, a sparkler on a path, smoke and confetti. This writes its picture at 2.6 seconds, with at most 2,000 particles:
 
     stet build demo/main.stet -o tmp/demo
     tmp/demo 2.6 2000 > tmp/frame.svg
@@ -66,24 +118,28 @@ Only `looks` and `life` are required, but nothing is born without a rate or a bu
 | `rates` | Steady streams, such as `Rate { count: 30, per: 1s, from: 2s, until: 5s }`. |
 | `bursts` | Sudden ones, such as `Burst { count: 50, at: 1s, repeat_every: 2s, until: 9s }`. |
 | `position`, `shape` | Where particles start: on a `:point`, `:line(end)`, `:rectangle(size)`, `:ring(radius)` or `:disc(radius)`. |
-| `direction`, `speed`, `aim` | Ranges for the launch. Degrees go from the x axis toward the y axis, or with `aim: :outward`, from straight out. The default is every direction, so to fly straight out, add `direction: exactly(0.0)`. |
+| `path` | Keys in order of time, each with an offset that's added to `position`. The emitter moves straight from one to the next, and rests before the first and after the last. Two keys with the same time make a jump. The times count as the rates' do. |
+| `direction`, `speed`, `aim` | Ranges for the launch. Degrees go from the x axis toward the y axis. With `aim: :outward` they start from straight out, and with `aim: :forward` from along the emitter's velocity, so that 180 is exhaust. The default is every direction, so to fly straight out, add `direction: exactly(0.0)`. |
 | `gravity`, `drag` | A vector and a range. The acceleration is `gravity - drag * velocity`. |
 | `rotation`, `spin` | Ranges, in degrees and degrees per second. |
 | `size`, `opacity`, `scale` | Two curves over a particle's life, such as `Curve { keys: [(0.0, 0.0), (0.2, 1.0), (1.0, 0.0)] }`, and a range that multiplies the size. |
 | `priority` | A short budget keeps higher priorities first. Emitters of equal priority are thinned evenly. |
-| `on_death` | Child emitters, which fire when and where each particle dies. They can have children too. |
-| `inherit_velocity` | On a child, its share of the parent's last velocity. |
+| `on_death` | Child emitters, which fire when and where each particle dies. |
+| `trails` | Child emitters, which ride on each particle from its birth until its death. Their own particles may outlive it. Both kinds of child can have children of both kinds. |
+| `inherit_velocity` | The share of the emitter's velocity that a particle starts with. That velocity is its path's plus its parent's, which is the current one for a trail and the last one for a death child. |
 
 ## Speed
 A call looks at the particles that are young enough to be alive, and at the ancestors that could have led to them. It jumps over the parents whose child emitters are waiting between births, however long the wait. It can't tell when a parent died without looking at it, so a wide range of lives means more parents to look at.
 
-Give a child's rate or repeated burst an `until`, unless every one that ever fired should go on forever. If its parent goes on forever too, then calls get slower as those pile up, even at a moment when none of them has a particle alive. With three such generations, the cost grows with the square of the time.
+A trail needs no end of its own. A frame pays nothing for the spent part of a long one, or for those that are over. The exception is a dead parent that was young enough to be alive, which each trail has to look at briefly. A place on a path is found by binary search, so a recording of 100,000 keys scrubs about as fast as a short path.
+
+Give a death child's rate or repeated burst an `until`, unless every one that ever fired should go on forever. If its parent goes on forever too, then calls get slower as those pile up, even at a moment when none of them has a particle alive. With three such generations, the cost grows with the square of the time.
 
 All of a child's rates and bursts are looked at for each parent, so one `repeat_every` is much faster than a list of thousands. With a budget, memory depends on the budget and not on how many are alive.
 
-`count_births` multiplies where many parents in a row each lead to equally many births, so a century takes about as long as a minute. It looks at parents one by one only where their lives could change the count, as when their children are being born at either end of the span.
+`count_births` multiplies where many parents in a row each lead to equally many births, so a century takes about as long as a minute. It looks at parents one by one only where their lives could change the count, as when their children are being born at either end of the span. **If a parent's drawn life changes how long its trail is, every such parent in the span is looked at,** at about ten million a second. To count long spans of those, give the parents an exact life, or give the trail an `until` that the shortest life reaches.
 
-On one core, bench/main.stet took about 3 ms for a frame of 10,000 particles, 0.4 s for a million, and 17 ms to thin a million to 5,000. A frame of 10,000 whose children wait 100 hours took 5 ms, at the thousandth hour.
+On one core, bench/main.stet took about 3 ms for a frame of 10,000 particles, 0.4 s for a million, and 17 ms to thin a million to 5,000. A frame of 10,000 whose children wait 100 hours took 5 ms, at the thousandth hour. A frame of 10,000 in trails took 2 ms, and so did one on a path of 100,000 keys.
 
 ## What's proved
 history.stet says which particles an effect has over all time, with no searching or skipping. The three calls are proved to agree with it, for any effect, seed, time and budget. laws.stet has the promises that follow.
@@ -93,20 +149,21 @@ history.stet says which particles an effect has over all time, with no searching
 - **Counts add up too.** `count_births` gives the size of that list, and fails only if that doesn't fit in an Int.
 - **Thinning only adds as the budget grows.** `particles_at` returns all the living, by priority and then by id, or as many from the start of that list as the budget allows. So a smaller budget's particles are the first of a larger one's, even if two ids should clash.
 - **A particle is seen from its birth until its death, and at no other time.** With no budget, each one that `births` lists is there for all of its life, with the same id, parent and look.
-- **A child emitter fires once for each parent, when it dies.** Jumping over a quiet gap never loses a particle. That its particles start where the parent died, with their share of its velocity, is only tested.
+- **A death child fires once for each parent, when it dies.** Jumping over a quiet gap never loses a particle. That its particles start where the parent died, with their share of its velocity, is only tested.
+- **A trail particle is born only while its parent lives.** It names that parent, and is handed the very position and velocity that the parent is seen with then. That it starts from there, once its own position, path and shape are added, is only tested.
 - **A rate or a burst never drifts.** Each whole period has exactly its count.
 
 Where the proofs stop:
-- They start from the Effect. That `Effect.new` gives it the rates, bursts, children and other settings that you described is only tested.
+- They start from the Effect. That `Effect.new` gives it the rates, bursts, death children, trails and other settings that you described is only tested.
 - The history uses the code's own random numbers and motion, and the claims use the code that fills in a Particle. So a position, velocity, rotation, size or opacity is proved not to depend on the budget or the span, but its value is only tested.
 - They're about calls that return. Most indexes and sums outside core/schedule.stet are checked at run time, and a negative budget is a caller's mistake, which panics.
 - They say nothing of time or memory.
 - They're made with Int as the look. The package never looks inside one.
 
 ## What's only tested
-- **Descriptions.** Generated effects of up to three generations are compared with a model that steps through every microsecond. The refusal of bad descriptions has example tests.
-- **Motion** is compared with numerical integration. Shapes, aim, spin, curves and where children start have example tests.
-- **Random choices** are checked to be even, and unrelated in each pair. Ids and choices are pinned, so that a change can't alter an effect that you've already made without failing a test.
+- **Descriptions.** Generated effects of up to three generations, in any mix of trails and death children, are compared with a model that steps through every microsecond. The refusal of bad descriptions has example tests.
+- **Motion** is compared with numerical integration. Shapes, aim, spin, curves and where children start have example tests. Generated paths are compared with a walk along their keys, and generated trails have to start exactly where their parents are seen.
+- **Random choices** are checked to be even, and unrelated in each pair. Ids and choices are pinned, so that a change can't alter an effect that you've already made without failing a test. Examples check that a new trail, another path or a longer life leaves the other particles' ids and choices alone.
 - **No number is infinite or NaN.** All of a particle's numbers are checked for generated mixes of extremes over three generations, and for the largest values over a hundred.
 - **A late moment costs nothing for the time that was skipped,** within the limits under Speed. The tests ask for moments up to 30,000 years on, with quiet gaps in each generation, and would run out of time otherwise. They count centuries of births in the same way.
-- **Size.** test/large.stet checks two effects of a million particles.
+- **Size.** test/large.stet checks three effects of a million particles, one of them with trails and a path of a million keys.
