@@ -102,6 +102,7 @@ fn Effect.stretch_of_starts(
   serials = schedule.born_in(0, lineage[0].span.to - from)
   var serial = serials.first, until: Length = endless, brood = 0
   while serial < serials.end {
+    // The particles so far lead to `brood` births, for any firing before `until`.
     invariant @starts_lead_to(lineage, schedule, serial, from, until, shortest, brood)
 
     births = @stretch_of_births(lineage, from + serials.birth_time(serial))

@@ -90,7 +90,6 @@ pub fn Effect.particles_at(
 
     spec start = particles.size
     entries = @living(seed, tier, now, limit - particles.size)
-    prove every i, entry in entries { identical(entry.item, shown[start + i]) }
     for i, entry in entries {
       invariant particles.size == start + i and every each in particles { each.is_alive_at(now) }
 

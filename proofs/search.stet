@@ -80,7 +80,6 @@ proof fn Effect.followed_further(self, lineage: [Generation], run: Run, from: In
   )
 
   schedule = run.serials.schedule
-  run.origin.births_join(schedule, run.serials.first, from, to)
   @descendants_join(
     lineage,
     run.origin.births(schedule, run.serials.first, from),
