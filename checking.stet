@@ -18,6 +18,8 @@ pub table Reason | explanation: Str {
   not_a_share    | "isn't from 0 to 1"
   unsorted       | "has its keys out of order"
   too_early      | "is before the previous key's"
+  not_a_percent  | "isn't from 0 to 100"
+  over_budget    | "takes the shares over 100"
 }
 
 pub Invalid is Shown {
@@ -51,6 +53,15 @@ fn check_emitter<Look: Owned>(emitter: Emitter<Look>, path: Str) fails Invalid {
   check_curve(emitter.size, "{path}.size")
   check_range(emitter.scale, "{path}.scale")
   check_curve(emitter.opacity, "{path}.opacity")
+}
+
+// `earlier` has all the emitters that were accepted before this one, at any depth.
+fn check_share<Look: Owned>(share: Int, earlier: [Layer<Look>], path: Str) fails Invalid {
+  if share == 0 { return }
+  if not (0 <= share <= 100) { refuse("{path}.budget_share", :not_a_percent) }
+  if earlier.sum(layer => layer.emitter.budget_share) + share > 100 {
+    refuse("{path}.budget_share", :over_budget)
+  }
 }
 
 fn check_rate(rate: Rate, path: Str) fails Invalid {

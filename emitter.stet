@@ -34,8 +34,12 @@ pub data Emitter<Look: Owned> {
   scale: Range<F64> = exactly(1.0),
   opacity: Curve = Curve.level(1.0),
 
-  // When a budget is short, particles of a higher priority are all kept before any of a lower one.
+  // When a budget is short, particles of a higher priority are all kept before any of a lower one,
+  // apart from those that a `budget_share` keeps.
   priority: Int = 0,
+  // This percentage of a budget, from 0 to 100, is set aside for this emitter's particles, whatever
+  // its priority. It doesn't cover its children. An effect's shares can't add up to more than 100.
+  budget_share: Int = 0,
 
   // These fire each time that one of this emitter's particles dies. Their times count from that
   // death, and their positions from where it happened.

@@ -53,7 +53,9 @@ fn add_layers<Look: Owned>(
 
   for place, each in take emitters {
     var emitter = each
-    check_emitter(emitter, "{path}[{place}]")
+    emitter_path = "{path}[{place}]"
+    check_emitter(emitter, emitter_path)
+    check_share(emitter.budget_share, layers, emitter_path)
     children = replace(edit emitter.on_death, [])
     trails = replace(edit emitter.trails, [])
     sources = emitter.sources(place, longest)
@@ -61,8 +63,8 @@ fn add_layers<Look: Owned>(
     layers.push(Layer { emitter, parent, role, sources, active: active_span(sources) })
 
     // allow(deep-input): This goes only as deep as the caller has nested its emitters.
-    add_layers(edit layers, children, index, :death_child, endless, "{path}[{place}].on_death")
-    add_layers(edit layers, trails, index, :trail, life, "{path}[{place}].trails")
+    add_layers(edit layers, children, index, :death_child, endless, "{emitter_path}.on_death")
+    add_layers(edit layers, trails, index, :trail, life, "{emitter_path}.trails")
   }
 }
 

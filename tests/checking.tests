@@ -1,4 +1,4 @@
-import bursts { Burst, Curve, Effect, Emitter, PathKey, Rate, between, exactly }
+import bursts { Burst, Curve, Effect, Emitter, Invalid, PathKey, Rate, between, exactly }
 import vectors { vec2 }
 
 fn plain() -> Emitter<Int> { Emitter { looks: [0], life: exactly(1s) } }
@@ -97,4 +97,36 @@ test "a mistake in a trail is named by its path" {
   lost = Emitter { ..plain(), path: [PathKey { time: -1s, offset: vec2(0.0, 0.0) }] }
   expect complaint(Emitter { ..plain(), life: exactly(0s), trails: [lost] })
     == "trails[0].path[0].time is negative"
+}
+
+fn sharing(budget_share: Int) -> Emitter<Int> { Emitter { ..plain(), budget_share } }
+
+test "a share of the budget has to be from 0 to 100" {
+  bad = sharing(each(-1, 101, Int.min_value(), Int.max_value()))
+  expect complaint(bad) == "budget_share isn't from 0 to 100"
+  expect complaint(Emitter { ..sharing(1), trails: [bad] })
+    == "trails[0].budget_share isn't from 0 to 100"
+
+  expect complaint(sharing(each(0, 100))) == "accepted"
+}
+
+test "shares can add up to 100, and the one that takes them over is named" {
+  expect complaint(Emitter { ..sharing(60), on_death: [sharing(40)] }) == "accepted"
+  expect complaint(Emitter { ..sharing(60), on_death: [sharing(each(41, 50))] })
+    == "on_death[0].budget_share takes the shares over 100"
+}
+
+test "shares are added up across all depths and branches" {
+  child = Emitter { ..plain(), trails: [sharing(30)] }
+  family = Emitter { ..sharing(30), on_death: [child], trails: [sharing(30)] }
+  _ = Effect.new([family, sharing(10), plain()])
+  expect Effect.new([family, plain(), sharing(11), sharing(5)]) fails Invalid {
+    field: "emitters[2].budget_share",
+    reason: :over_budget,
+  }
+
+  expect Effect.new([sharing(11), family]) fails Invalid {
+    field: "emitters[1].trails[0].budget_share",
+    reason: :over_budget,
+  }
 }
