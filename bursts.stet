@@ -5,18 +5,20 @@
 
 pub module
 
-part emitter, curve, path, checking, layer, search, gaps, broods, collectors, flight, history, laws
+part emitter, curve, path, checking, layer, search, gaps, broods, collectors, shares, flight
+part history, laws
 part proofs/lineage, proofs/gaps, proofs/search, proofs/broods, proofs/thinning, proofs/laws
 
 import vectors { Vec2, vec2 }
 import ./core/dice
 import ./core/motion { Body }
 import ./core/ordering
+import ./core/rota { Percent, Rota }
 import ./core/schedule { Length, Schedule, Serial, Serials, endless, serials_are_in_order }
 import ./core/shortlist { Entry, Shortlist, by_rank }
 
 // A tier has the indexes of the layers that share a priority. The highest priority comes first.
-pub type Effect<Look: Owned> { layers: List<Layer<Look>>, tiers: List<List<Size>> }
+pub type Effect<Look: Owned> { layers: List<Layer<Look>>, tiers: List<List<Size>>, rota: Rota? }
   claim parents_come_first(@layers)
   claim are_tiers_of(@tiers, @layers)
 
@@ -51,14 +53,15 @@ pub TooManyToCount is Shown {
 pub fn Effect.new(take emitters: List<Emitter<Look>>) -> Effect<Look> fails Invalid {
   var layers = List<Layer<Look>>()
   add_layers(edit layers, emitters, parent: none, role: :top, longest: endless, path: "emitters")
-  Effect { layers, tiers: tiers_of(layers) }
+  Effect { layers, tiers: tiers_of(layers), rota: rota_of(layers) }
 }
 
 // Returns the particles that are alive at a time, or at most `budget` of them. A particle is alive
 // at the moment of its birth, and not at the moment of its death.
 //
 // Higher priorities come first, and then lower ids, so two particles never swap places from one
-// moment to the next. A budget keeps the start of that list.
+// moment to the next. A budget keeps each emitter's share, from its lowest id up, and fills the
+// rest of its places from the start of that list.
 pub fn Effect.particles_at(
   self,
   seed: Int,
@@ -78,7 +81,10 @@ pub fn Effect.particles_at(
   now = time.micros()
   proof @shown_are_alive(seed, now)
   limit = budget else Size.largest()
-  var particles = List<Particle<Look>>()
+  reserved = if budget is none { [] } else { @reserved(seed, now, limit) }
+
+  // This goes down the list until there's only room for the reserved particles that it hasn't met.
+  var particles = List<Particle<Look>>(), owed = reserved[..]
   for at, tier in @tiers {
     invariant particles.size == min(limit, @shown(seed, @tiers[..at], now).size)
     invariant every k, particle in particles {
@@ -86,16 +92,22 @@ pub fn Effect.particles_at(
     }
 
     proof @shown_in_tiers(seed, now, at)
-    if particles.size == limit { break }
+    if particles.size + owed.size == limit { break }
 
     spec start = particles.size
     entries = @living(seed, tier, now, limit - particles.size)
     for i, entry in entries {
       invariant particles.size == start + i and every each in particles { each.is_alive_at(now) }
 
+      if particles.size + owed.size == limit { break }
+
+      // A layer's reserved particles come before its others, so the layer is enough to know one by.
+      if owed.first()?.layer == entry.item.layer { owed = owed[1..] }
       particles.push(@particle(entry.item, now - entry.item.time))
     }
   }
+
+  for birth in owed { particles.push(@particle(birth, now - birth.time)) }
 
   particles
 }

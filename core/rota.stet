@@ -27,6 +27,8 @@ pub fn Rota.new(take shares: List<Percent>) -> Rota {
 
 // Says how many of a budget's places go to one of the shares.
 pub fn Rota.places(self, index: Size, budget: Size) -> Size {
+  if @shares[index] == 0 { return 0 }
+
   budget / 100 * @shares[index] + @turns[..budget % 100].count(turn => turn == index)
 }
 
