@@ -7,6 +7,7 @@ const horizon = 40
 
 type Tick = Int where 0 <= it <= 9
 type Count = Int where 0 <= it <= 3
+type Percent = Int where 0 <= it <= 100
 type Time = Int where -3 <= it < horizon
 
 type Stream { count: Count, period: Tick, start: Tick, length: Tick?, is_burst: Bool }
@@ -18,6 +19,7 @@ type Plan {
   shortest: Tick,
   extra_life: Tick,
   priority: Count,
+  wanted_share: Percent,
   streams: (Stream, Stream?),
 }
 
@@ -33,6 +35,12 @@ fn children_of(plans: [Plan], parent: Int?) -> List<Int> {
   List.filled_by(plans.size, index => index).filter(index => {
     if plans[index].parent < index { parent == plans[index].parent } else { parent is none }
   })
+}
+
+// A plan gets as much of the share that it wants as the earlier ones have left.
+fn share_of(plans: [Plan], index: Int) -> Int {
+  taken = plans[..index].sum(plan => plan.wanted_share)
+  min(plans[index].wanted_share, max(100 - taken, 0))
 }
 
 // A particle's look is the index of its plan.
@@ -60,6 +68,7 @@ fn emitter(plans: [Plan], index: Int) -> Emitter<Int> {
     drag: between(0.0, 1e5),
     inherit_velocity: 0.5,
     priority: plan.priority,
+    budget_share: share_of(plans, index),
     on_death: children
       .filter(child => not plans[child].is_trail)
       .map(child => emitter(plans, child)),
@@ -168,13 +177,61 @@ test "the living are those that were born and haven't died" (seed: Int, drawn: P
   expect identities(effect.particles_at(seed, now)) == identities(living)
 }
 
-test "a budget keeps the start of the full list" (seed: Int, drawn: Plans, time: Time) {
-  plans = listed([drawn.0, drawn.1], drawn.2)
+fn without_shares(plans: [Plan]) -> List<Plan> {
+  plans.map(plan => Plan { ..plan, wanted_share: 0 })
+}
+
+test "with no shares, a budget keeps the start of the list" (seed: Int, drawn: Plans, time: Time) {
+  plans = without_shares(listed([drawn.0, drawn.1], drawn.2))
   effect = effect_of(plans)
   everything = effect.particles_at(seed, time * 1us)
   expect everything.map(particle => (-plans[particle.look].priority, particle.id)).is_sorted()
   for budget in 0..256 {
     expect effect.particles_at(seed, time * 1us, budget) == everything.first_items(budget)
     if budget > everything.size { break }
+  }
+}
+
+// Sets some places aside for each plan's lowest ids, and gives the rest out by priority and id.
+fn thinned(everything: [Particle<Int>], budget: Int, places: [Int]) -> List<u64> {
+  var kept = Set<u64>()
+  for plan, count in places {
+    ids = everything.filter(particle => particle.look == plan).map(particle => particle.id).sorted()
+    kept.extend(ids.first_items(count))
+  }
+
+  for particle in everything {
+    if kept.size < budget { kept.add(particle.id) }
+  }
+
+  everything.map(particle => particle.id).filter(id => kept.has(id))
+}
+
+// Lists every way to round the plans' shares of a budget.
+fn roundings(plans: [Plan], budget: Int) -> List<List<Int>> {
+  var ways: List<List<Int>> = [[]]
+  for index in 0..plans.size {
+    exact = budget * share_of(plans, index)
+    ways = ways.flat_map(way => [way + [exact / 100], way + [exact.ceil_div(100)]])
+  }
+
+  ways
+}
+
+test "shares are set aside, and a larger budget only adds" (seed: Int, drawn: Plans, time: Time) {
+  plans = listed([drawn.0, drawn.1], drawn.2)
+  effect = effect_of(plans)
+  everything = effect.particles_at(seed, time * 1us)
+  expect everything == effect_of(without_shares(plans)).particles_at(seed, time * 1us)
+
+  var earlier = Set<u64>()
+  for budget in 0..=min(everything.size + 1, 120) {
+    shown = effect.particles_at(seed, time * 1us, budget)
+    ids = shown.map(particle => particle.id)
+    kept = Set.of(ids)
+    expect shown.size == min(budget, everything.size) and kept.has_all(earlier)
+    expect shown == everything.filter(particle => kept.has(particle.id))
+    expect roundings(plans, budget).any(places => thinned(everything, budget, places) == ids)
+    earlier = kept
   }
 }
