@@ -21,3 +21,11 @@ test "the first rocket has a tail, and the sparkler has moved along its path" {
   newest = particles.filter(particle => particle.age == 0s and particle.parent is none)
   expect newest.any(particle => (particle.position - vec2(490.0, 330.0)).length() < 1e-9)
 }
+
+test "the smoke keeps a fifth of a preview's budget, in every frame" {
+  effect = Effect.new(show.emitters())
+  for frame in 0..250 {
+    particles = effect.particles_at(seed, 1s + frame * 40ms, budget: 300)
+    expect particles.count(particle => particle.look.form is :puff) >= 60
+  }
+}

@@ -96,6 +96,7 @@ fn smoke() -> Emitter<Look> {
     size: Curve.ramp(14.0, 70.0),
     scale: between(0.6, 1.2),
     opacity: Curve { keys: [(0.0, 0.0), (0.15, 0.07), (1.0, 0.0)] },
+    budget_share: 20,
   }
 }
 
