@@ -50,6 +50,16 @@ fn sparkler(keys: Int) -> Emitter<Int> {
   Emitter { looks: [1], life: exactly(1s), rates: [Rate { count: 10_000 }], path }
 }
 
+// The shells and their sparks have half of the budget each.
+fn shared_fireworks(alive: Int) -> Emitter<Int> {
+  shells = fireworks(alive)
+  Emitter {
+    ..shells,
+    budget_share: 50,
+    on_death: [Emitter { ..shells.on_death[0], budget_share: 50 }],
+  }
+}
+
 fn time_frames(name: Str, emitter: Emitter<Int>, start: Duration, budget: Size?) {
   effect = Effect.new([emitter])
   frames = 5
@@ -76,5 +86,6 @@ fn main() {
   time_frames("fountain of 1,000,000", fountain(1_000_000), 10s, none)
   time_frames("the same, thinned", fountain(1_000_000), 10s, 5000)
   time_frames("fireworks of 1,000,000, thinned", fireworks(1_000_000), 10s, 5000)
+  time_frames("the same, with shares", shared_fireworks(1_000_000), 10s, 5000)
   time_frames("fountain of 100,000,000, thinned", fountain(100_000_000), 10s, 5000)
 }

@@ -23,6 +23,29 @@ fn comets() -> Effect<Int> {
   Effect.new([Emitter { ..tail, rates: [Rate { count: 10_000 }], path, trails: [tail] }])
 }
 
+// A hundred emitters, of ten priorities, have 10,000 particles and a share of 1 each.
+fn crowd() -> Effect<Int> {
+  Effect.new(List.filled_by(100, index => Emitter {
+    looks: [index],
+    life: exactly(1s),
+    rates: [Rate { count: 10_000 }],
+    priority: index % 10,
+    budget_share: 1,
+  }))
+}
+
+fn shares_are_kept(effect: Effect<Int>, now: Duration, budget: Size) -> Bool {
+  shown = effect.particles_at(1, now, budget)
+  var counts = List.filled(100, 0)
+  for particle in shown { counts[particle.look] += 1 }
+
+  larger = Set.of(effect.particles_at(1, now, budget + 1).map(particle => particle.id))
+  shown.size == budget
+    and counts.all(count => count >= budget / 100)
+    and shown.all(particle => larger.has(particle.id))
+    and shown.map(particle => (-(particle.look % 10), particle.id)).is_sorted()
+}
+
 fn main() -> u8 {
   sparks = Emitter<Int> { looks: [1], life: between(1s, 3s), bursts: [Burst { count: 99 }] }
   shells = Emitter<Int> {
@@ -53,6 +76,8 @@ fn main() -> u8 {
     ("trails follow the path", trailing.all(particle => particle.position.x.is_near(8760.0, 1e-3))),
     ("a budget keeps the start of trails", tails.particles_at(1, now, 5000) == trailing[..5000]),
     ("trails are counted", tails.count_births(1, 1h, now) == 8759 * 3600 * 1_010_000),
+    ("shares of a small budget are kept", shares_are_kept(crowd(), now, 5099)),
+    ("shares of a large budget are kept", shares_are_kept(crowd(), now, 900_099)),
   ]
 
   for (name, has_passed) in checks {
