@@ -7,13 +7,14 @@ pub module
 
 part emitter, curve, path, checking, layer, search, gaps, broods, collectors, shares, flight
 part history, laws
-part proofs/lineage, proofs/gaps, proofs/search, proofs/broods, proofs/thinning, proofs/laws
+part proofs/lineage, proofs/gaps, proofs/search, proofs/broods, proofs/thinning
+part proofs/shares, proofs/reserved, proofs/laws
 
 import vectors { Vec2, vec2 }
 import ./core/dice
 import ./core/motion { Body }
 import ./core/ordering
-import ./core/rota { Percent, Rota }
+import ./core/rota { Percent, Rota, is_rounded }
 import ./core/schedule { Length, Schedule, Serial, Serials, endless, serials_are_in_order }
 import ./core/shortlist { Entry, Shortlist, by_rank }
 
@@ -21,6 +22,7 @@ import ./core/shortlist { Entry, Shortlist, by_rank }
 pub type Effect<Look: Owned> { layers: List<Layer<Look>>, tiers: List<List<Size>>, rota: Rota? }
   claim parents_come_first(@layers)
   claim are_tiers_of(@tiers, @layers)
+  claim is_rota_of(@rota, @layers)
 
 // One particle at one moment. It borrows its look from the Effect.
 pub data Particle<Look: Owned> {
@@ -69,10 +71,11 @@ pub fn Effect.particles_at(
   budget: Size? = none,
 ) -> List<Particle<Look>> uses nothing {
   spec shown = @shown(seed, @tiers, time.micros())
+  spec kept = @kept(seed, time.micros(), budget)
   claim if budget is some(limit) { result.size <= limit }
   claim result.size == min(shown.size, budget else shown.size)
-  claim every i, particle in result {
-    identical(particle, @particle(shown[i], time.micros() - shown[i].time))
+  claim result.size == kept.size and every i, particle in result {
+    identical(particle, @particle(kept[i], time.micros() - kept[i].time))
   }
 
   // Nothing is seen before its birth, or at or after its death.
@@ -82,13 +85,17 @@ pub fn Effect.particles_at(
   proof @shown_are_alive(seed, now)
   limit = budget else Size.largest()
   reserved = if budget is none { [] } else { @reserved(seed, now, limit) }
+  spec allotment = @allotment(budget else 0)
+  proof allotment.fits(shown)
 
   // This goes down the list until there's only room for the reserved particles that it hasn't met.
   var particles = List<Particle<Look>>(), owed = reserved[..]
   for at, tier in @tiers {
-    invariant particles.size == min(limit, @shown(seed, @tiers[..at], now).size)
+    invariant allotment.is_partway(shown, particles.size, owed, limit)
+    invariant particles.size + owed.size == limit
+      or particles.size == @shown(seed, @tiers[..at], now).size
     invariant every k, particle in particles {
-      identical(particle, @particle(shown[k], now - shown[k].time))
+      identical(particle, @particle(shown[k], now - shown[k].time)) and particle.is_alive_at(now)
     }
 
     proof @shown_in_tiers(seed, now, at)
@@ -96,10 +103,20 @@ pub fn Effect.particles_at(
 
     spec start = particles.size
     entries = @living(seed, tier, now, limit - particles.size)
+    prove every i, entry in entries {
+      start + i < shown.size and identical(entry.item, shown[start + i])
+    }
+
     for i, entry in entries {
-      invariant particles.size == start + i and every each in particles { each.is_alive_at(now) }
+      invariant particles.size == start + i
+        and allotment.is_partway(shown, particles.size, owed, limit)
+      invariant every k, particle in particles {
+        identical(particle, @particle(shown[k], now - shown[k].time)) and particle.is_alive_at(now)
+      }
 
       if particles.size + owed.size == limit { break }
+
+      proof allotment.one_further(shown, particles.size, owed, limit)
 
       // A layer's reserved particles come before its others, so the layer is enough to know one by.
       if owed.first()?.layer == entry.item.layer { owed = owed[1..] }
@@ -107,7 +124,16 @@ pub fn Effect.particles_at(
     }
   }
 
-  for birth in owed { particles.push(@particle(birth, now - birth.time)) }
+  spec passed = particles.size
+  proof @kept_when_stopped(seed, now, budget, passed, owed)
+  for i, birth in owed {
+    invariant particles.size == passed + i
+    invariant every k, particle in particles {
+      identical(particle, @particle(kept[k], now - kept[k].time)) and particle.is_alive_at(now)
+    }
+
+    particles.push(@particle(birth, now - birth.time))
+  }
 
   particles
 }

@@ -1,7 +1,7 @@
 // Says which particles an effect has, from the start to the end of time, whatever is asked of it.
 // The queries are proved against this. It never runs, so it searches for nothing and skips nothing.
-// It shares the dice, the motion and a schedule's proved count with the code, and must stay apart
-// from the rest.
+// It shares the dice, the motion, a schedule's proved count and the rota's proved turns with the
+// code, and must stay apart from the rest.
 part of bursts
 
 // Every birth of the effect, a layer at a time.
@@ -132,3 +132,48 @@ spec fn alive_at(births: [Birth], now: Int) -> [Birth] {
 }
 
 spec fn by_id(birth: Birth) -> Int { birth.id }
+
+// The particles that `particles_at` has to list.
+spec fn Effect.kept(self, seed: Int, now: Int, budget: Size?) -> [Birth] {
+  living = @shown(seed, @tiers, now)
+  limit = budget else return living
+  allotment = @allotment(limit)
+  allotment.thinned(living, allotment.spare(living))
+}
+
+// The places that one budget sets aside for each layer.
+spec data Allotment { rota: Rota?, budget: Size }
+
+spec fn Effect.allotment(self, budget: Size) -> Allotment { Allotment { rota: @rota, budget } }
+
+spec fn Allotment.places(self, layer: Int) -> Int {
+  if @rota is some(rota) { rota.dealt(layer, @budget) } else { 0 }
+}
+
+spec fn of_layer(births: [Birth], layer: Int) -> [Birth] {
+  births.filter(birth => birth.layer == layer)
+}
+
+// Says that a particle gets one of its layer's places, given those that are listed before it.
+spec fn Allotment.covers(self, earlier: [Birth], birth: Birth) -> Bool {
+  of_layer(earlier, birth.layer).size < @places(birth.layer)
+}
+
+spec fn Allotment.covered(self, births: [Birth]) -> [Birth] {
+  claim result.size <= births.size
+
+  last = births.last() else return []
+  earlier = births[..births.size - 1]
+  if @covers(earlier, last) { @covered(earlier) + [last] } else { @covered(earlier) }
+}
+
+// The rest of the budget, with the places that a layer has too few particles to use.
+spec fn Allotment.spare(self, births: [Birth]) -> Int { @budget - @covered(births).size }
+
+// The particles that are covered, and the first `spare` of the others.
+spec fn Allotment.thinned(self, births: [Birth], spare: Int) -> [Birth] {
+  last = births.last() else return []
+  earlier = births[..births.size - 1]
+  is_kept = @covers(earlier, last) or earlier.size - @covered(earlier).size < spare
+  if is_kept { @thinned(earlier, spare) + [last] } else { @thinned(earlier, spare) }
+}

@@ -1,8 +1,8 @@
 // The spec's promises about several calls, for any effect, seed and times.
 part of bursts
 
-// A budget is filled if it can be, and keeps the very particles that start a larger budget's list.
-// `larger` may be none, for no budget at all.
+// A budget is filled if it can be, and a larger one keeps the very same particles, in the same
+// order. With no shares, they start its list. `larger` may be none, for no budget at all.
 pub proof fn Effect.larger_budgets_only_add(
   self,
   seed: Int,
@@ -13,8 +13,39 @@ pub proof fn Effect.larger_budgets_only_add(
   require smaller <= (larger else smaller)
   claim if @particles_at(seed, time, smaller) returns few
       and @particles_at(seed, time, larger) returns many {
-    few.size == min(smaller, many.size) and few.is_prefix_of(many)
+    few.size == min(smaller, many.size)
+      and ordering.is_subsequence(few, many)
+      and if has_no_shares(@layers) { few.is_prefix_of(many) }
   }
+
+  now = time.micros()
+  @kept_only_grows(seed, now, smaller, larger)
+  if has_no_shares(@layers) {
+    @kept_without_shares(seed, now, smaller)
+    if larger is some(limit) { @kept_without_shares(seed, now, limit) }
+  }
+
+  if @particles_at(seed, time, smaller) returns few
+      and @particles_at(seed, time, larger) returns many {
+    ordering.subsequence_of_products(@kept(seed, now, smaller), @kept(seed, now, larger), few, many)
+  }
+}
+
+// An emitter shows its lowest ids: at least its share of the budget, rounded down, or else all of
+// its living particles. What's set aside for it is never more than that share, rounded up.
+pub proof fn Effect.shares_are_kept(self, seed: Int, now: Int, budget: Size, layer: Size) {
+  require layer < @layers.size
+
+  spec share = @layers[layer].emitter.budget_share
+  spec living = ordering.ordered(alive_at(@history(seed, layer), now), by_id)
+  spec seen = of_layer(@kept(seed, now, budget), layer)
+  claim seen.is_prefix_of(living) and seen.size >= min(budget * share / 100, living.size)
+  claim is_rounded(@allotment(budget).places(layer), budget, share)
+
+  shown = @shown(seed, @tiers, now)
+  @layer_of_shown(seed, now, layer, @tiers.size)
+  @allotment(budget).thinned_of_layer(shown, @allotment(budget).spare(shown), layer)
+  if @rota is some(rota) { rota.dealt_is_rounded(layer, budget) }
 }
 
 // The lists for two adjoining spans join to make the list for both, down to the last field.

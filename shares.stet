@@ -1,8 +1,21 @@
 // Finds the particles that the emitters' shares of a budget keep, whatever their priorities.
 part of bursts
 
+spec fn is_rota_of<Look: Owned>(rota: Rota?, layers: [Layer<Look>]) -> Bool {
+  shares = rota?.shares else return has_no_shares(layers)
+  not has_no_shares(layers)
+    and shares.size == layers.size
+    and every index, layer in layers { shares[index] == layer.emitter.budget_share }
+}
+
+spec fn has_no_shares<Look: Owned>(layers: [Layer<Look>]) -> Bool {
+  every layer in layers { layer.emitter.budget_share == 0 }
+}
+
 // Returns none if no layer has a share, so that such an effect pays nothing for them.
 fn rota_of<Look: Owned>(layers: [Layer<Look>]) -> Rota? {
+  claim is_rota_of(result, layers)
+
   if layers.all(layer => layer.emitter.budget_share == 0) { return none }
 
   Rota.new(layers.map(layer => Percent(layer.emitter.budget_share)))
@@ -10,13 +23,23 @@ fn rota_of<Look: Owned>(layers: [Layer<Look>]) -> Rota? {
 
 // Returns the living particles that have a place set aside, in the order that a frame lists them.
 fn Effect.reserved(self, seed: Int, now: Int, budget: Size) -> List<Birth> {
+  spec allotment = @allotment(budget)
+  claim identical(result, allotment.covered(@shown(seed, @tiers, now)))
+
+  proof if @rota is none { allotment.covers_nothing(@shown(seed, @tiers, now)) }
   rota = @rota else return []
   var births = List<Birth>()
-  for tier in @tiers { births.append(@reserved_in(seed, tier, now, rota, budget)) }
+  for at, tier in @tiers {
+    invariant identical(births, allotment.covered(@shown(seed, @tiers[..at], now)))
+
+    proof @covered_in_tiers(seed, now, budget, at)
+    births.append(@reserved_in(seed, tier, now, rota, budget))
+  }
 
   births
 }
 
+// Does the same for one tier.
 fn Effect.reserved_in(
   self,
   seed: Int,
@@ -25,14 +48,25 @@ fn Effect.reserved_in(
   rota: Rota,
   budget: Size,
 ) -> List<Birth> {
+  proved require identical(@rota, some(rota)), @is_tier(tier)
+  claim identical(result, @allotment(budget).covered(@shown_of(seed, tier, now)))
+
   var births = List<Birth>()
-  for index in tier {
+  for at, index in tier {
+    invariant identical(births, @firsts(seed, tier[..at], now, budget))
+
     places = rota.places(index, budget)
     if places > 0 {
       births.append(@living(seed, [index], now, places).map(entry => entry.item))
     }
   }
 
-  births.sort_by_int(birth => rank_of(birth.id))
+  spec found = births
+  births.sort_by(birth => birth.id)
+  proof {
+    ordering.stable_sort_is_ordered(births, found, (a, b) => a.id < b.id, by_id)
+    @firsts_are_covered(seed, tier, now, budget)
+  }
+
   births
 }

@@ -164,3 +164,54 @@ pub proof fn ordering_wrapped<T: Exact, U: Exact>(
       == place_of(ordered(earlier, key), key(last), key)
   }
 }
+
+// Filtering and sorting can be done in either order.
+pub proof fn ordering_filtered<T: Exact>(items: [T], key: fn(T) -> Int, keep: fn(T) -> Bool) {
+  claim identical(ordered(items, key).filter(keep), ordered(items.filter(keep), key))
+
+  if items.last() is some(last) {
+    earlier = items[..items.size - 1]
+    ordering_filtered(earlier, key, keep)
+    ordering_sorts(earlier, key)
+    sorted = ordered(earlier, key)
+    low_keys_come_first(sorted, key(last), key)
+    at = place_of(sorted, key(last), key)
+    (left, right) = (sorted[..at].filter(keep), sorted[at..].filter(keep))
+    prove identical(sorted.filter(keep), left + right)
+    prove place_of(left, key(last), key) == left.size and place_of(right, key(last), key) == 0
+    prove identical(inserted(left + right, last, key), left + [last] + right)
+    prove identical(ordered(items, key).filter(keep), left + [last].filter(keep) + right)
+  }
+}
+
+// Says that leaving some items out of `many` gives `few`.
+pub spec fn is_subsequence<T: Exact>(few: [T], many: [T]) -> Bool {
+  last = few.last() else return true
+  other = many.last() else return false
+  is_subsequence(few, many[..many.size - 1])
+    or (identical(last, other) and is_subsequence(few[..few.size - 1], many[..many.size - 1]))
+}
+
+// That still holds of what's made from each item, if the same item always makes the same thing.
+pub proof fn subsequence_of_products<T: Exact, U: Exact>(
+  few: [T],
+  many: [T],
+  from_few: [U],
+  from_many: [U],
+) {
+  require is_subsequence(few, many), from_few.size == few.size, from_many.size == many.size
+  require every i, a in few {
+    every j, b in many {
+      if identical(a, b) { identical(from_few[i], from_many[j]) }
+    }
+  }
+
+  decreases many.size
+  claim is_subsequence(from_few, from_many)
+
+  if few.size > 0 and many.size > 0 {
+    rest = many.size - 1
+    left = if is_subsequence(few, many[..rest]) { few.size } else { few.size - 1 }
+    subsequence_of_products(few[..left], many[..rest], from_few[..left], from_many[..rest])
+  }
+}

@@ -1,0 +1,203 @@
+// What comes of setting places aside in a list of particles, and why a frame can stop partway down
+// it.
+part of bursts
+
+proof fn Allotment.covered_of_layer(self, births: [Birth], layer: Int) {
+  claim identical(
+    of_layer(@covered(births), layer),
+    of_layer(births, layer)[..min(@places(layer), of_layer(births, layer).size)],
+  )
+
+  if births.size > 0 { @covered_of_layer(births[..births.size - 1], layer) }
+}
+
+proof fn Allotment.covered_starts_alike(self, births: [Birth], count: Int) {
+  require 0 <= count <= births.size
+  claim @covered(births[..count]).is_prefix_of(@covered(births))
+  claim @covered(births).size - @covered(births[..count]).size <= births.size - count
+
+  if count < births.size { @covered_starts_alike(births[..births.size - 1], count) }
+}
+
+proof fn Allotment.covers_nothing(self, births: [Birth]) {
+  require every birth in births { @places(birth.layer) == 0 }
+  claim @covered(births).size == 0
+
+  if births.size > 0 { @covers_nothing(births[..births.size - 1]) }
+}
+
+// One more place for a layer covers one more particle, if the layer has one for it.
+proof fn Allotment.covers_one_more(self, next: Allotment, lucky: Int, births: [Birth]) {
+  require every layer: Int { next.places(layer) == @places(layer) + Int(layer == lucky) }
+  claim next.covered(births).size
+    == @covered(births).size + Int(of_layer(births, lucky).size > @places(lucky))
+
+  if births.size > 0 { @covers_one_more(next, lucky, births[..births.size - 1]) }
+}
+
+// A larger budget has as many places for each layer, and as many to spare.
+proof fn Allotment.grows(self, larger: Allotment, births: [Birth]) {
+  require identical(larger.rota, @rota), larger.budget >= @budget
+  decreases larger.budget
+  claim every layer: Int { larger.places(layer) >= @places(layer) }
+  claim larger.spare(births) >= @spare(births)
+
+  if larger.budget > @budget {
+    previous = Allotment { rota: @rota, budget: larger.budget - 1 }
+    @grows(previous, births)
+    if @rota is some(rota) {
+      previous.covers_one_more(larger, rota.next(previous.budget), births)
+    } else {
+      previous.covers_nothing(births)
+      larger.covers_nothing(births)
+    }
+  }
+}
+
+proof fn Allotment.fits(self, births: [Birth]) {
+  claim @covered(births).size <= @budget
+
+  empty = Allotment { rota: @rota, budget: 0 }
+  empty.covers_nothing(births)
+  empty.grows(self, births)
+}
+
+proof fn Allotment.thinned_only_grows(
+  self,
+  larger: Allotment,
+  births: [Birth],
+  spare: Int,
+  more: Int,
+) {
+  require spare <= more, every layer: Int { larger.places(layer) >= @places(layer) }
+  claim @covered(births).size <= larger.covered(births).size
+  claim ordering.is_subsequence(@thinned(births, spare), larger.thinned(births, more))
+
+  if births.size > 0 {
+    @thinned_only_grows(larger, births[..births.size - 1], spare, more)
+  }
+}
+
+proof fn Allotment.thinned_with_room(self, births: [Birth], spare: Int) {
+  require births.size - @covered(births).size <= spare
+  claim identical(@thinned(births, spare), births)
+
+  if births.size > 0 { @thinned_with_room(births[..births.size - 1], spare) }
+}
+
+proof fn Allotment.thinned_of_layer(self, births: [Birth], spare: Int, layer: Int) {
+  spec seen = of_layer(@thinned(births, spare), layer)
+  claim seen.is_prefix_of(of_layer(births, layer))
+  claim seen.size >= min(@places(layer), of_layer(births, layer).size)
+
+  if births.size > 0 {
+    earlier = births[..births.size - 1]
+    @thinned_of_layer(earlier, spare, layer)
+    if earlier.size - @covered(earlier).size < spare { @thinned_with_room(earlier, spare) }
+  }
+}
+
+// Once the spare places are used up, only the covered particles are kept.
+proof fn Allotment.thinned_when_full(self, births: [Birth], count: Int) {
+  require 0 <= count <= births.size
+
+  spec met = @covered(births[..count]).size
+  claim met <= @covered(births).size
+    and identical(@thinned(births, count - met), births[..count] + @covered(births)[met..])
+
+  if count == births.size {
+    @thinned_with_room(births, count - met)
+  } else {
+    earlier = births[..births.size - 1]
+    @thinned_when_full(earlier, count)
+    @covered_starts_alike(earlier, count)
+  }
+}
+
+// Says that a frame has taken `count` of the living, and has room for the covered ones after them.
+spec fn Allotment.is_partway(self, births: [Birth], count: Int, owed: [Birth], limit: Int) -> Bool {
+  0 <= count <= births.size
+    and count + owed.size <= limit
+    and identical(@covered(births), @covered(births[..count]) + owed)
+}
+
+proof fn Allotment.one_further(self, births: [Birth], count: Int, owed: [Birth], limit: Int) {
+  require @is_partway(births, count, owed, limit), count < births.size, count + owed.size < limit
+
+  spec is_owed = owed.size > 0 and owed[0].layer == births[count].layer
+  claim @is_partway(births, count + 1, if is_owed { owed[1..] } else { owed }, limit)
+
+  layer = births[count].layer
+  @covered_starts_alike(births, count + 1)
+  if @covers(births[..count], births[count]) {
+    prove identical(@covered(births[..count + 1]), @covered(births[..count]) + [births[count]])
+    prove owed.size > 0 and identical(owed[0], births[count])
+  } else {
+    prove identical(@covered(births[..count + 1]), @covered(births[..count]))
+    @covered_of_layer(births, layer)
+    @covered_of_layer(births[..count], layer)
+    prove of_layer(owed, layer).size == 0
+  }
+}
+
+proof fn Allotment.covered_are_listed(self, births: [Birth]) {
+  claim every birth in @covered(births) { births.count_of(birth) > 0 }
+
+  if births.size > 0 { @covered_are_listed(births[..births.size - 1]) }
+}
+
+proof fn Effect.kept_when_stopped(
+  self,
+  seed: Int,
+  now: Int,
+  budget: Size?,
+  count: Int,
+  owed: [Birth],
+) {
+  spec shown = @shown(seed, @tiers, now)
+  spec limit = budget else Size.largest()
+  spec allotment = @allotment(budget else 0)
+
+  require allotment.is_partway(shown, count, owed, limit)
+  require count == shown.size or (budget is not none and count + owed.size == limit)
+
+  claim identical(@kept(seed, now, budget), shown[..count] + owed)
+  claim count + owed.size == min(shown.size, budget else shown.size)
+  claim every birth in owed { can_be_shown(birth, now) }
+
+  allotment.covered_starts_alike(shown, count)
+  if count == shown.size {
+    if budget is not none { allotment.thinned_with_room(shown, allotment.spare(shown)) }
+  } else {
+    allotment.thinned_when_full(shown, count)
+  }
+
+  @shown_are_alive(seed, now)
+  allotment.covered_are_listed(shown)
+}
+
+proof fn Effect.kept_only_grows(self, seed: Int, now: Int, smaller: Size, larger: Size?) {
+  require smaller <= (larger else smaller)
+  claim ordering.is_subsequence(@kept(seed, now, smaller), @kept(seed, now, larger))
+
+  shown = @shown(seed, @tiers, now)
+  (few, many) = (@allotment(smaller), @allotment(larger else smaller))
+  few.grows(many, shown)
+  spare = if larger is none { max(shown.size, smaller) } else { many.spare(shown) }
+  few.thinned_only_grows(many, shown, few.spare(shown), spare)
+  if larger is none { many.thinned_with_room(shown, spare) }
+}
+
+proof fn Effect.kept_without_shares(self, seed: Int, now: Int, budget: Size) {
+  require has_no_shares(@layers)
+  claim identical(@kept(seed, now, budget), @shown(seed, @tiers, now).first_items(budget))
+
+  (shown, allotment) = (@shown(seed, @tiers, now), @allotment(budget))
+  allotment.covers_nothing(shown)
+  if budget < shown.size {
+    allotment.covers_nothing(shown[..budget])
+    allotment.thinned_when_full(shown, budget)
+  } else {
+    allotment.thinned_with_room(shown, budget)
+  }
+}
