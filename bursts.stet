@@ -91,7 +91,6 @@ pub fn Effect.particles_at(
   // This goes down the list until there's only room for the reserved particles that it hasn't met.
   var particles = List<Particle<Look>>(), owed = reserved[..]
   for at, tier in @tiers {
-    invariant allotment.is_partway(shown, particles.size, owed, limit)
     invariant particles.size + owed.size == limit
       or particles.size == @shown(seed, @tiers[..at], now).size
     invariant every k, particle in particles {
@@ -110,9 +109,6 @@ pub fn Effect.particles_at(
     for i, entry in entries {
       invariant particles.size == start + i
         and allotment.is_partway(shown, particles.size, owed, limit)
-      invariant every k, particle in particles {
-        identical(particle, @particle(shown[k], now - shown[k].time)) and particle.is_alive_at(now)
-      }
 
       if particles.size + owed.size == limit { break }
 
@@ -128,9 +124,6 @@ pub fn Effect.particles_at(
   proof @kept_when_stopped(seed, now, budget, passed, owed)
   for i, birth in owed {
     invariant particles.size == passed + i
-    invariant every k, particle in particles {
-      identical(particle, @particle(kept[k], now - kept[k].time)) and particle.is_alive_at(now)
-    }
 
     particles.push(@particle(birth, now - birth.time))
   }

@@ -30,6 +30,7 @@ fn Effect.reserved(self, seed: Int, now: Int, budget: Size) -> List<Birth> {
   rota = @rota else return []
   var births = List<Birth>()
   for at, tier in @tiers {
+    // Tiers share no layer, so each can be done by itself.
     invariant identical(births, allotment.covered(@shown(seed, @tiers[..at], now)))
 
     proof @covered_in_tiers(seed, now, budget, at)

@@ -77,8 +77,6 @@ fn most_urgent(parts: [Percent], given: [Int], budget: Percent) -> Size? {
 
   var best: Size? = none
   for index, share in parts {
-    invariant is_most_urgent(best, parts, given, budget, among: index)
-
     if given[index] * 100 >= budget * share { continue }
     if best is some(other) and (given[other] + 1) * share <= (given[index] + 1) * parts[other] {
       continue

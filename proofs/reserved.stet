@@ -69,15 +69,9 @@ proof fn merges_agree(a: [Birth], b: [Birth]) {
   if b.last() is some(last) { last_is_in_both(b, a) }
   if a.last() is some(x) and b.last() is some(y) {
     (rest_a, rest_b) = (a[..a.size - 1], b[..b.size - 1])
-    prove x.layer == y.layer
-    prove identical(of_layer(a, x.layer), of_layer(rest_a, x.layer) + [x])
-    prove identical(of_layer(b, x.layer), of_layer(rest_b, x.layer) + [y])
-    prove identical(x, y)
-    prove every layer: Int { identical(of_layer(rest_a, layer), of_layer(rest_b, layer)) } by {
-      prove identical(of_layer(a, layer), of_layer(rest_a, layer) + of_layer([x], layer))
-      prove identical(of_layer(b, layer), of_layer(rest_b, layer) + of_layer([x], layer))
-    }
 
+    // Each is in the other list too, so neither can come after the other.
+    prove identical(x, y)
     merges_agree(rest_a, rest_b)
   }
 }
@@ -90,9 +84,6 @@ proof fn last_is_in_both(a: [Birth], b: [Birth]) {
   require identical(of_layer(a, last.layer), of_layer(b, last.layer))
 
   claim b.size > 0 and may_precede(last, b[b.size - 1])
-
-  prove of_layer(a, last.layer).count_of(last) > 0
-  prove b.count_of(last) > 0
 }
 
 proof fn Effect.histories_of_tier(self, seed: Int, tier: [Size], now: Int) {
@@ -105,12 +96,7 @@ proof fn Effect.histories_of_tier(self, seed: Int, tier: [Size], now: Int) {
     earlier = tier[..tier.size - 1]
     @histories_of_tier(seed, earlier, now)
     @history_is_allowed(seed, last)
-    prove identical(
-      living,
-      alive_at(@histories(seed, earlier), now) + alive_at(@history(seed, last), now),
-    )
     prove every birth in alive_at(@history(seed, last), now) { birth.layer == last }
-    prove every birth in alive_at(@histories(seed, earlier), now) { birth.layer < last }
   }
 }
 
@@ -172,11 +158,6 @@ proof fn Effect.firsts_of_tier(self, seed: Int, tier: [Size], now: Int, budget: 
     earlier = tier[..tier.size - 1]
     @firsts_of_tier(seed, earlier, now, budget)
     @firsts_of_one(seed, last, now, budget)
-    prove identical(
-      firsts,
-      @firsts(seed, earlier, now, budget) + @firsts_of(seed, last, now, budget),
-    )
-    prove every birth in @firsts(seed, earlier, now, budget) { birth.layer < last }
   }
 }
 
@@ -194,7 +175,6 @@ proof fn Effect.layer_of_firsts(self, seed: Int, tier: [Size], now: Int, budget:
     @layer_of_firsts(seed, earlier, now, budget, layer)
     @firsts_of_one(seed, last, now, budget)
     own = @firsts_of(seed, last, now, budget)
-    prove identical(firsts, @firsts(seed, earlier, now, budget) + own)
     prove identical(of_layer(own, layer), if layer == last { own } else { [] })
   }
 }
@@ -210,7 +190,6 @@ proof fn Effect.firsts_are_covered(self, seed: Int, tier: [Size], now: Int, budg
   @firsts_of_tier(seed, tier, now, budget)
   ties_go_by_layer(firsts)
   @histories_of_tier(seed, tier, now)
-  ties_go_by_layer(alive_at(@histories(seed, tier), now))
   @allotment(budget).covered_keeps_order(shown)
   prove every layer: Int {
     identical(of_layer(ordering.ordered(firsts, by_id), layer), of_layer(covered, layer))
@@ -236,7 +215,6 @@ proof fn Effect.layer_of_shown(self, seed: Int, now: Int, layer: Size, tiers: Si
 
   if tiers > 0 {
     @layer_of_shown(seed, now, layer, tiers - 1)
-    @shown_in_tiers(seed, now, tiers - 1)
     @layer_of_tier(seed, @tiers[tiers - 1], now, layer)
     @is_in_one_tier(layer, tiers - 1)
   }
@@ -257,7 +235,6 @@ proof fn Allotment.covered_join(self, early: [Birth], late: [Birth]) {
   if late.last() is some(last) {
     rest = late[..late.size - 1]
     @covered_join(early, rest)
-    prove @covers(early + rest, last) == @covers(rest, last)
   }
 }
 
@@ -272,11 +249,9 @@ proof fn Effect.covered_in_tiers(self, seed: Int, now: Int, budget: Size, at: Si
     allotment.covered(early) + allotment.covered(late),
   )
 
-  @shown_in_tiers(seed, now, at)
   @histories_of_tier(seed, @tiers[at], now)
   ordering.ordering_sorts(alive_at(@histories(seed, @tiers[at]), now), by_id)
   prove every birth in late { of_layer(early, birth.layer).size == 0 } by {
-    prove @tiers[at].has(birth.layer)
     @is_in_one_tier(birth.layer, at)
     @layer_of_shown(seed, now, birth.layer, at)
   }

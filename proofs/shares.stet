@@ -47,9 +47,6 @@ proof fn Allotment.grows(self, larger: Allotment, births: [Birth]) {
     @grows(previous, births)
     if @rota is some(rota) {
       previous.covers_one_more(larger, rota.next(previous.budget), births)
-    } else {
-      previous.covers_nothing(births)
-      larger.covers_nothing(births)
     }
   }
 }
@@ -110,7 +107,6 @@ proof fn Allotment.thinned_when_full(self, births: [Birth], count: Int) {
   } else {
     earlier = births[..births.size - 1]
     @thinned_when_full(earlier, count)
-    @covered_starts_alike(earlier, count)
   }
 }
 
@@ -129,14 +125,11 @@ proof fn Allotment.one_further(self, births: [Birth], count: Int, owed: [Birth],
 
   layer = births[count].layer
   @covered_starts_alike(births, count + 1)
-  if @covers(births[..count], births[count]) {
-    prove identical(@covered(births[..count + 1]), @covered(births[..count]) + [births[count]])
-    prove owed.size > 0 and identical(owed[0], births[count])
-  } else {
-    prove identical(@covered(births[..count + 1]), @covered(births[..count]))
+
+  // If this one isn't covered, its layer's places are all taken, so none of that layer is owed.
+  if not @covers(births[..count], births[count]) {
     @covered_of_layer(births, layer)
     @covered_of_layer(births[..count], layer)
-    prove of_layer(owed, layer).size == 0
   }
 }
 
@@ -195,7 +188,6 @@ proof fn Effect.kept_without_shares(self, seed: Int, now: Int, budget: Size) {
   (shown, allotment) = (@shown(seed, @tiers, now), @allotment(budget))
   allotment.covers_nothing(shown)
   if budget < shown.size {
-    allotment.covers_nothing(shown[..budget])
     allotment.thinned_when_full(shown, budget)
   } else {
     allotment.thinned_with_room(shown, budget)

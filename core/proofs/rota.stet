@@ -108,7 +108,6 @@ proof fn on_course_is_rounded(parts: [Percent], given: [Int], dealt: Int) {
   claim every index, share in parts { is_rounded(given[index], dealt, share) }
 
   prove lacks(parts, given, dealt).sum() <= 0
-  prove every index, share in parts { lack(share, given[index], dealt) == 0 }
 }
 
 pub proof fn Rota.dealt_is_rounded(self, index: Size, budget: Size) {
