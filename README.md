@@ -93,7 +93,38 @@ fn main() {
 ff4e248668ec1ee2: spark at 200, 50
 ```
 
-demo/ draws rockets with tails, a sparkler on a path, smoke and confetti. This writes its picture at 2.6 seconds, with at most 2,000 particles:
+A short budget goes to the higher priorities, and can leave nothing for the rest. Here a share keeps a fifth of it for the smoke:
+
+```stet
+import local/bursts { Burst, Effect, Emitter, exactly }
+
+fn main() {
+  sparks = Emitter<Text> {
+    looks: ["spark"],
+    life: exactly(1s),
+    bursts: [Burst { count: 1000 }],
+    priority: 1,
+  }
+
+  smoke = Emitter<Text> {
+    looks: ["smoke"],
+    life: exactly(1s),
+    bursts: [Burst { count: 200 }],
+    budget_share: 20,
+  }
+
+  frame = Effect.new([sparks, smoke]).particles_at(seed: 7, time: 500ms, budget: 300)
+  puffs = frame.count(particle => particle.look == "smoke")
+  Console.print("{frame.size - puffs} sparks and {puffs} of the smoke")
+}
+```
+```text
+240 sparks and 60 of the smoke
+```
+
+That part of the budget is set aside for the emitter's living particles, lowest ids first. The rest, with whatever an emitter has too few particles to use, goes to the remaining particles by priority and then by id, so an emitter can get more than its share. A share that isn't a whole number of particles is rounded up or down, in such a way that a larger budget never loses a particle.
+
+demo/ draws rockets with tails, a sparkler on a path, confetti, and smoke that has a fifth of the budget. This writes its picture at 2.6 seconds, with at most 2,000 particles:
 
     stet build demo/main.stet -o tmp/demo
     tmp/demo 2.6 2000 > tmp/frame.svg
@@ -102,7 +133,7 @@ demo/ draws rockets with tails, a sparkler on a path, smoke and confetti. This w
 | Call | What it does |
 |-|-|
 | `Effect.new(emitters)` | Checks the description. A mistake fails with its place, as in `emitters[0].on_death[1].drag is negative`. |
-| `particles_at(seed, time, budget)` | Returns the living particles, by priority and then by id. The budget is optional, and keeps the start of that list. |
+| `particles_at(seed, time, budget)` | Returns the living particles, by priority and then by id. The budget is optional. It keeps each emitter's share, and fills up from the start of that list. |
 | `births(seed, from, to)` | Returns the particles born from `from` until just before `to`, in order of birth. Use it to cue sounds, say. |
 | `count_births(seed, from, to)` | Counts them without making them. It fails if the count doesn't fit in an Int. |
 
@@ -123,7 +154,8 @@ Only `looks` and `life` are required, but nothing is born without a rate or a bu
 | `gravity`, `drag` | A vector and a range. The acceleration is `gravity - drag * velocity`. |
 | `rotation`, `spin` | Ranges, in degrees and degrees per second. |
 | `size`, `opacity`, `scale` | Two curves over a particle's life, such as `Curve { keys: [(0.0, 0.0), (0.2, 1.0), (1.0, 0.0)] }`, and a range that multiplies the size. |
-| `priority` | A short budget keeps higher priorities first. Emitters of equal priority are thinned evenly. |
+| `priority` | Once the shares are set aside, a short budget keeps higher priorities first. Emitters of equal priority are thinned evenly. |
+| `budget_share` | A whole percentage of the budget, from 0 to 100, that's set aside whatever the priority. The default is 0. A trail's or a death child's is for all of its particles together, and none covers an emitter's children. An effect's shares, at all depths, can't add up to more than 100. |
 | `on_death` | Child emitters, which fire when and where each particle dies. |
 | `trails` | Child emitters, which ride on each particle from its birth until its death. Their own particles may outlive it. Both kinds of child can have children of both kinds. |
 | `inherit_velocity` | The share of the emitter's velocity that a particle starts with. That velocity is its path's plus its parent's, which is the current one for a trail and the last one for a death child. |
@@ -135,7 +167,7 @@ A trail needs no end of its own. A frame pays nothing for the spent part of a lo
 
 Give a death child's rate or repeated burst an `until`, unless every one that ever fired should go on forever. If its parent goes on forever too, then calls get slower as those pile up, even at a moment when none of them has a particle alive. With three such generations, the cost grows with the square of the time.
 
-All of a child's rates and bursts are looked at for each parent, so one `repeat_every` is much faster than a list of thousands. With a budget, memory depends on the budget and not on how many are alive.
+All of a child's rates and bursts are looked at for each parent, so one `repeat_every` is much faster than a list of thousands. With a budget, memory depends on the budget and not on how many are alive. An emitter that has a share is searched once more for it, so a frame with a budget can take about twice as long as one that looks at the same emitters with no shares.
 
 `count_births` multiplies where many parents in a row each lead to equally many births, so a century takes about as long as a minute. It looks at parents one by one only where their lives could change the count, as when their children are being born at either end of the span. **If a parent's drawn life changes how long its trail is, every such parent in the span is looked at,** at about ten million a second. To count long spans of those, give the parents an exact life, or give the trail an `until` that the shortest life reaches.
 
@@ -147,23 +179,24 @@ history.stet says which particles an effect has over all time, with no searching
 - **A moment doesn't depend on what was asked before.** The compiler checks this: the calls can't change the Effect, and can't reach a clock or anything else outside.
 - **Births add up.** The lists that `births` returns for two adjoining spans join to make the list for both, down to the last field. Each has just the births of its span, by time and then by id.
 - **Counts add up too.** `count_births` gives the size of that list, and fails only if that doesn't fit in an Int.
-- **Thinning only adds as the budget grows.** `particles_at` returns all the living, by priority and then by id, or as many from the start of that list as the budget allows. So a smaller budget's particles are the first of a larger one's, even if two ids should clash.
+- **Thinning only adds as the budget grows.** `particles_at` returns all the living, by priority and then by id, or exactly as many of them as the budget allows, in that order. A smaller budget's particles are all among a larger one's, even if two ids should clash. With no shares, they're its first.
+- **An emitter gets its share.** It shows its lowest ids, and at least its share of the budget, rounded down, or all of its living particles if it has fewer. No more than its share, rounded up, is set aside for it, and all the other places go by priority and then by id.
 - **A particle is seen from its birth until its death, and at no other time.** With no budget, each one that `births` lists is there for all of its life, with the same id, parent and look.
 - **A death child fires once for each parent, when it dies.** Jumping over a quiet gap never loses a particle. That its particles start where the parent died, with their share of its velocity, is only tested.
 - **A trail particle is born only while its parent lives.** It names that parent, and is handed the very position and velocity that the parent is seen with then. That it starts from there, once its own position, path and shape are added, is only tested.
 - **A rate or a burst never drifts.** Each whole period has exactly its count.
 
 Where the proofs stop:
-- They start from the Effect. That `Effect.new` gives it the rates, bursts, death children, trails and other settings that you described is only tested.
+- They start from the Effect. That `Effect.new` gives it the rates, bursts, death children, trails, shares and other settings that you described is only tested.
 - The history uses the code's own random numbers and motion, and the claims use the code that fills in a Particle. So a position, velocity, rotation, size or opacity is proved not to depend on the budget or the span, but its value is only tested.
 - They're about calls that return. Most indexes and sums outside core/schedule.stet are checked at run time, and a negative budget is a caller's mistake, which panics.
 - They say nothing of time or memory.
 - They're made with Int as the look. The package never looks inside one.
 
 ## What's only tested
-- **Descriptions.** Generated effects of up to three generations, in any mix of trails and death children, are compared with a model that steps through every microsecond. The refusal of bad descriptions has example tests.
+- **Descriptions.** Generated effects of up to three generations, in any mix of trails and death children, are compared with a model that steps through every microsecond, and their thinning with a plain model of shares. The refusal of bad descriptions has example tests.
 - **Motion** is compared with numerical integration. Shapes, aim, spin, curves and where children start have example tests. Generated paths are compared with a walk along their keys, and generated trails have to start exactly where their parents are seen.
 - **Random choices** are checked to be even, and unrelated in each pair. Ids and choices are pinned, so that a change can't alter an effect that you've already made without failing a test. Examples check that a new trail, another path or a longer life leaves the other particles' ids and choices alone.
 - **No number is infinite or NaN.** All of a particle's numbers are checked for generated mixes of extremes over three generations, and for the largest values over a hundred.
 - **A late moment costs nothing for the time that was skipped,** within the limits under Speed. The tests ask for moments up to 30,000 years on, with quiet gaps in each generation, and would run out of time otherwise. They count centuries of births in the same way.
-- **Size.** test/large.stet checks three effects of a million particles, one of them with trails and a path of a million keys.
+- **Size.** test/large.stet checks three effects of a million particles, one of them with trails and a path of a million keys, and a fourth that has a hundred shares.

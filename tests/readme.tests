@@ -82,3 +82,23 @@ test "the README's trail and path give the particles that it shows" {
     "ff4e248668ec1ee2: spark at 200, 50",
   ]
 }
+
+test "the README's share keeps the smoke that it says" {
+  sparks = Emitter<Text> {
+    looks: ["spark"],
+    life: exactly(1s),
+    bursts: [Burst { count: 1000 }],
+    priority: 1,
+  }
+
+  smoke = Emitter<Text> {
+    looks: ["smoke"],
+    life: exactly(1s),
+    bursts: [Burst { count: 200 }],
+    budget_share: 20,
+  }
+
+  frame = Effect.new([sparks, smoke]).particles_at(seed: 7, time: 500ms, budget: 300)
+  puffs = frame.count(particle => particle.look == "smoke")
+  expect (frame.size - puffs, puffs) == (240, 60)
+}
