@@ -127,6 +127,13 @@ proof fn Effect.emitted_while_it_lasts(self, layer: Size, firing: Firing) {
       and birth.time == capped(firing.time + birth.elapsed)
       and identical(birth.carrier, firing.mount.at(birth.elapsed))
   }
+
+  // Without this, the proof needs a long search.
+  prove every source in @layers[layer].sources {
+    every serial in 0..source.schedule.born_before(firing.lasts) {
+      0 <= source.schedule.due(serial) < firing.lasts
+    }
+  }
 }
 
 // A search needn't fire a trail that's over before its span starts.
