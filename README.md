@@ -174,24 +174,25 @@ All of a child's rates and bursts are looked at for each parent, so one `repeat_
 On one core, bench/main.stet took about 3 ms for a frame of 10,000 particles, 0.4 s for a million, and 17 ms to thin a million to 5,000. A frame of 10,000 whose children wait 100 hours took 5 ms, at the thousandth hour. A frame of 10,000 in trails took 2 ms, and so did one on a path of 100,000 keys.
 
 ## What's proved
-history.stet says which particles an effect has over all time, with no searching or skipping. The three calls are proved to agree with it, for any effect, seed, time and budget. laws.stet has the promises that follow.
+history.stet defines every particle that an effect ever has. `particles_at`, `births` and `count_births` are proved to agree with it, for any effect, seed, time and budget, so skipping ahead never loses a particle. laws.stet has the promises that follow.
 
 - **A moment doesn't depend on what was asked before.** The compiler checks this: the calls can't change the Effect, and can't reach a clock or anything else outside.
-- **Births add up.** The lists that `births` returns for two adjoining spans join to make the list for both, down to the last field. Each has just the births of its span, by time and then by id.
+- **Births add up.** `births` lists just the births of its span, by time and then by id. The lists for two adjoining spans join to make exactly the list for both.
 - **Counts add up too.** `count_births` gives the size of that list, and fails only if that doesn't fit in an Int.
-- **Thinning only adds as the budget grows.** `particles_at` returns all the living, by priority and then by id, or exactly as many of them as the budget allows, in that order. A smaller budget's particles are all among a larger one's, even if two ids should clash. With no shares, they're its first.
-- **An emitter gets its share.** It shows its lowest ids, and at least its share of the budget, rounded down, or all of its living particles if it has fewer. No more than its share, rounded up, is set aside for it, and all the other places go by priority and then by id.
+- **Thinning only adds as the budget grows.** `particles_at` returns as many of the living as the budget allows, by priority and then by id. A larger budget keeps every particle that a smaller one kept. With no shares, it only adds to the end of the list.
+- **An emitter gets its share.** It shows at least its share of the budget, rounded down, or all of its living particles if it has fewer. The ones it keeps are those with the lowest ids. No more than its share, rounded up, is set aside for it, and the rest of the budget goes by priority and then by id.
 - **A particle is seen from its birth until its death, and at no other time.** With no budget, each one that `births` lists is there for all of its life, with the same id, parent and look.
-- **A death child fires once for each parent, when it dies.** Jumping over a quiet gap never loses a particle. That its particles start where the parent died, with their share of its velocity, is only tested.
-- **A trail particle is born only while its parent lives.** It names that parent, and is handed the very position and velocity that the parent is seen with then. That it starts from there, once its own position, path and shape are added, is only tested.
-- **A rate or a burst never drifts.** Each whole period has exactly its count.
+- **A death child fires once for each parent, when it dies.**
+- **A trail particle is born only while its parent lives.** It has that parent's id as its `parent`, and its emitter is given the parent's position and velocity at that moment.
+- **A rate or a burst never drifts.** While it runs, each whole `per` or `repeat_every` has exactly `count` births.
 
 Where the proofs stop:
 - They start from the Effect. That `Effect.new` gives it the rates, bursts, death children, trails, shares and other settings that you described is only tested.
-- The history uses the code's own random numbers and motion, and the claims use the code that fills in a Particle. So a position, velocity, rotation, size or opacity is proved not to depend on the budget or the span, but its value is only tested.
-- They're about calls that return. Most indexes and sums outside core/schedule.stet are checked at run time, and a negative budget is a caller's mistake, which panics.
+- They cover which particles there are, and when. A particle's look, progress, position, velocity, rotation, size and opacity are proved not to depend on the budget or the span, but their values are only tested. That includes where a trail's or a death child's particles start, and how fast.
+- They take the ids and random choices as given. That particles get different ids, and that thinning is even, is only tested.
+- They don't rule out a panic, since most indexes and sums are checked at run time. A budget that's negative or above 2^56, such as `Int.max_value()`, does panic. For no limit, leave the budget out.
 - They say nothing of time or memory.
-- They're made with Int as the look. The package never looks inside one.
+- They use Int as the type of a look. The package treats every type of look alike.
 
 ## What's only tested
 - **Descriptions.** Generated effects of up to three generations, in any mix of trails and death children, are compared with a model that steps through every microsecond, and their thinning with a plain model of shares. The refusal of bad descriptions has example tests.
