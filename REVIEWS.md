@@ -19,3 +19,24 @@ These are all documented, and none gives a wrong answer. The first four can stal
 4. **A long list of bursts in a child.** With 2,000 of them, on 100 parents a second, a frame of 200,100 took 4.2 s.
 5. **A share can cost far more than double,** if the budget used to run out before that emitter's priority. Under 1,000 sparks and a budget of 300, giving a share to a million of smoke took a frame from 0.25 ms to 4.3 ms.
 6. **A budget that isn't a Size panics.** That's a negative one, and also `Int.max_value()` meant as "no limit", which README.md didn't mention. Passing `none` works.
+
+## 2027-01-07, at 053aa02 (a second look at the same code)
+**No bug found.**
+
+### What I tried
+I looked where the review above didn't. All but the benchmark ran from separate programs that import the package.
+- **Before and after shares.** 300 random effects with no shares gave the same frames, budgets, births and counts as at 20ea0c0, bit for bit. The benchmark's times were the same too, within noise.
+- **Other builds.** Those 300 also gave the same bits when built as JavaScript. README.md's three examples print what it shows, and a program that imports the package passes `stet release`.
+- **Changing one thing,** in 1,500 random effects of up to three generations. Delaying an effect by 1 µs, 1,000 hours or 30,000 years changed only the birth times. Adding to the end of each list of rates, bursts and children, or lengthening a parent's life, left the other particles and its trails as they were.
+- **Motion,** against 900-digit arithmetic, with drag from 0 to 1e100 and ages from 1 µs to 1,000 years. The worst relative error was about 1e-12.
+- **Ids and thinning.** There was no repeat in 10.9 million ids, from identical emitters over three generations and 304 adjacent or extreme seeds. The lowest 500 ids of 2 million were an even sample of look, life, place, direction, speed, scale and rotation, over 200 seeds.
+- **Long counts.** 2,000 random effects inside the limits under Speed, some with waits of 77 hours, were counted over a century. Each count was the sum of its two parts, and the slowest took 20 ms.
+- **Size.** Thinning about 100 million living particles to 1,000, with shares, took 0.6 s and 14 MB. A million looks and curve keys, 100,000 top bursts, 1,000 priorities, a parent that never dies and parents with a life of 0 each took under 3 ms a frame.
+- **Refusals.** Infinity and -1.1e100, in each float field of a trail's death child, were refused with the right place.
+
+### For the owner to decide
+None of these breaks a rule. The first three follow from NOTES.md, but README.md doesn't warn of them.
+1. **Two Effects with the same seed share ids.** Two bursts of 100, with different looks, lives and positions, had the same 100 ids. A caller who draws both and keys them by id would mix them up. Giving each Effect its own seed avoids it.
+2. **Removing an emitter reshuffles those after it.** With the first of two removed, none of the second's 100 particles kept its id, so an editor's "delete layer" changes the later layers. Emptying its rates and bursts instead kept all 100.
+3. **Particles blink under a tight budget.** In 20 s of the demo at 60 frames a second and a budget of 300, 866 of the 8,971 particles that were shown vanished and came back.
+4. **A JavaScript build is about 20 times slower,** and README.md's times are native ones. A frame of 10,000 took 33 ms against 1.5 ms, which is too slow for 60 frames a second. I didn't try Wasm.
