@@ -42,6 +42,23 @@ test "directions and speeds fill their ranges" {
   expect is_about_half(points, point => (point.x < point.y) == (point.length() < 2.0))
 }
 
+test "a range of directions crosses the x axis by starting below 0" {
+  jet = Emitter {
+    ..cloud(),
+    life: exactly(1s),
+    bursts: [Burst { count: 100 }],
+    speed: exactly(1.0),
+  }
+
+  backward = Emitter { ..jet, direction: between(350.0, 10.0) }
+  expect ("{positions(backward, 0s).size} particles" catch e { "{e}" })
+    == "emitters[0].direction ends before it starts"
+
+  points = positions(Emitter { ..jet, direction: between(-10.0, 10.0) }, 500ms)
+  expect points.size == 100
+    and points.all(point => point.y.atan2(point.x).to_degrees().abs() <= 10.0)
+}
+
 test "a line is covered evenly" {
   points = positions(Emitter { ..cloud(), shape: :line(vec2(8.0, -4.0)) }, 0s)
   expect points.all(point => 0.0 <= point.x <= 8.0 and point.y == -point.x / 2.0)

@@ -14,6 +14,12 @@ test "a particle is alive from its birth until just before its death" {
   expect birth_times(pop, each(1s, 3s - 1us)) == [1s]
 }
 
+test "an effect with no emitters has no particles" {
+  effect = Effect<Text>.new([])
+  expect effect.particles_at(1, 1s, each(none, some(10))).is_empty()
+  expect effect.births(1, 0s, 1h).is_empty() and effect.count_births(1, 0s, 1h) == 0
+}
+
 test "rates and bursts add together" {
   emitter = Emitter<Text> {
     looks: ["spark"],

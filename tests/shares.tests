@@ -101,3 +101,15 @@ test "a larger budget loses nothing when two shares come due at once" {
     expect frame(effect, budget).all(particle => larger.has(particle.id))
   }
 }
+
+test "a share of a small budget is rounded in the same way, whatever the seed and the time" {
+  (seed, time) = each((1, 500ms), (2, 0s), (-7, 1s - 1us))
+  effect = Effect.new([
+    cloud("spark", 100, priority: 1),
+    cloud("smoke", 100, priority: 0, budget_share: 20),
+  ])
+  for budget, puffs in [0, 0, 0, 0, 1, 1, 1, 1, 1, 2, 2] {
+    expect effect.particles_at(seed, time, budget).map(particle => copy particle.look)
+      == List<Text>.filled(budget - puffs, "spark") + List<Text>.filled(puffs, "smoke")
+  }
+}

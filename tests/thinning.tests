@@ -32,3 +32,23 @@ test "thinning doesn't flicker while the same particles are alive" {
   first = effect.particles_at(1, 0s, 50).map(particle => particle.id)
   expect effect.particles_at(1, 900ms, 50).map(particle => particle.id) == first
 }
+
+test "a particle that gave way to a higher priority comes back, as old as it would have been" {
+  smoke = Emitter<Text> { looks: ["smoke"], life: exactly(3s), bursts: [Burst { count: 2 }] }
+  sparks = Emitter<Text> {
+    looks: ["spark"],
+    life: exactly(1s),
+    bursts: [Burst { count: 2, at: 1s }],
+    priority: 1,
+  }
+
+  effect = Effect.new([smoke, sparks])
+  before = effect.particles_at(1, 500ms, budget: 2)
+  during = effect.particles_at(1, 1500ms, budget: 2)
+  after = effect.particles_at(1, 2500ms, budget: 2)
+  expect (before + during + after).map(particle => copy particle.look)
+    == ["smoke", "smoke", "spark", "spark", "smoke", "smoke"]
+
+  expect after.map(particle => (particle.id, particle.age))
+    == before.map(particle => (particle.id, 2500ms))
+}
