@@ -5,8 +5,8 @@
 
 pub module
 
-part emitter, curve, path, checking, layer, search, gaps, broods, collectors, shares, flight
-part history, laws
+part emitter, curve, path, checking, layer, search, gaps, broods, collectors, frame, shares
+part flight, history, laws
 part proofs/lineage, proofs/gaps, proofs/search, proofs/broods, proofs/thinning
 part proofs/shares, proofs/reserved, proofs/laws
 
@@ -15,7 +15,7 @@ import ./core/dice
 import ./core/motion { Body }
 import ./core/ordering
 import ./core/rota { Percent, Rota, is_rounded }
-import ./core/schedule { Length, Schedule, Serial, Serials, endless, serials_are_in_order }
+import ./core/schedule { Length, Micros, Schedule, Serial, Serials, endless, serials_are_in_order }
 import ./core/shortlist { Entry, Shortlist, by_rank }
 
 // A tier has the indexes of the layers that share a priority. The highest priority comes first.
@@ -82,53 +82,8 @@ pub fn Effect.particles_at(
   claim every particle in result { particle.is_alive_at(time.micros()) }
 
   now = time.micros()
-  proof @shown_are_alive(seed, now)
-  limit = budget else Size.largest()
-  reserved = if budget is none { [] } else { @reserved(seed, now, limit) }
-  spec allotment = @allotment(budget else 0)
-  proof allotment.fits(shown)
-
-  // This goes down the list until there's only room for the reserved particles that it hasn't met.
-  var particles = List<Particle<Look>>(), owed = reserved[..]
-  for at, tier in @tiers {
-    invariant particles.size + owed.size == limit
-      or particles.size == @shown(seed, @tiers[..at], now).size
-    invariant every k, particle in particles {
-      identical(particle, @particle(shown[k], now - shown[k].time)) and particle.is_alive_at(now)
-    }
-
-    proof @shown_in_tiers(seed, now, at)
-    if particles.size + owed.size == limit { break }
-
-    spec start = particles.size
-    entries = @living(seed, tier, now, limit - particles.size)
-    prove every i, entry in entries {
-      start + i < shown.size and identical(entry.item, shown[start + i])
-    }
-
-    for i, entry in entries {
-      invariant particles.size == start + i
-        and allotment.is_partway(shown, particles.size, owed, limit)
-
-      if particles.size + owed.size == limit { break }
-
-      proof allotment.one_further(shown, particles.size, owed, limit)
-
-      // A layer's reserved particles come before its others, so the layer is enough to know one by.
-      if owed.first()?.layer == entry.item.layer { owed = owed[1..] }
-      particles.push(@particle(entry.item, now - entry.item.time))
-    }
-  }
-
-  spec passed = particles.size
-  proof @kept_when_stopped(seed, now, budget, passed, owed)
-  for i, birth in owed {
-    invariant particles.size == passed + i
-
-    particles.push(@particle(birth, now - birth.time))
-  }
-
-  particles
+  proof @kept_are_alive(seed, now, budget)
+  if budget is some(limit) { @thinned_frame(seed, now, limit) } else { @whole_frame(seed, now) }
 }
 
 // Returns the particles that are born from `from` until just before `to`, each as it is at birth.

@@ -111,17 +111,17 @@ proof fn Allotment.thinned_when_full(self, births: [Birth], count: Int) {
 }
 
 // Says that a frame has taken `count` of the living, and has room for the covered ones after them.
-spec fn Allotment.is_partway(self, births: [Birth], count: Int, owed: [Birth], limit: Int) -> Bool {
+spec fn Allotment.is_partway(self, births: [Birth], count: Int, owed: [Birth]) -> Bool {
   0 <= count <= births.size
-    and count + owed.size <= limit
+    and count + owed.size <= @budget
     and identical(@covered(births), @covered(births[..count]) + owed)
 }
 
-proof fn Allotment.one_further(self, births: [Birth], count: Int, owed: [Birth], limit: Int) {
-  require @is_partway(births, count, owed, limit), count < births.size, count + owed.size < limit
+proof fn Allotment.one_further(self, births: [Birth], count: Int, owed: [Birth]) {
+  require @is_partway(births, count, owed), count < births.size, count + owed.size < @budget
 
   spec is_owed = owed.size > 0 and owed[0].layer == births[count].layer
-  claim @is_partway(births, count + 1, if is_owed { owed[1..] } else { owed }, limit)
+  claim @is_partway(births, count + 1, if is_owed { owed[1..] } else { owed })
 
   layer = births[count].layer
   @covered_starts_alike(births, count + 1)
@@ -139,34 +139,33 @@ proof fn Allotment.covered_are_listed(self, births: [Birth]) {
   if births.size > 0 { @covered_are_listed(births[..births.size - 1]) }
 }
 
-proof fn Effect.kept_when_stopped(
-  self,
-  seed: Int,
-  now: Int,
-  budget: Size?,
-  count: Int,
-  owed: [Birth],
-) {
-  spec shown = @shown(seed, @tiers, now)
-  spec limit = budget else Size.largest()
-  spec allotment = @allotment(budget else 0)
+proof fn Allotment.thinned_when_stopped(self, births: [Birth], count: Int, owed: [Birth]) {
+  require @is_partway(births, count, owed), count == births.size or count + owed.size == @budget
+  claim identical(@thinned(births, @spare(births)), births[..count] + owed)
+  claim count + owed.size == min(births.size, @budget)
 
-  require allotment.is_partway(shown, count, owed, limit)
-  require count == shown.size or (budget is not none and count + owed.size == limit)
-
-  claim identical(@kept(seed, now, budget), shown[..count] + owed)
-  claim count + owed.size == min(shown.size, budget else shown.size)
-  claim every birth in owed { can_be_shown(birth, now) }
-
-  allotment.covered_starts_alike(shown, count)
-  if count == shown.size {
-    if budget is not none { allotment.thinned_with_room(shown, allotment.spare(shown)) }
+  @covered_starts_alike(births, count)
+  if count == births.size {
+    @thinned_with_room(births, @spare(births))
   } else {
-    allotment.thinned_when_full(shown, count)
+    @thinned_when_full(births, count)
   }
+}
+
+proof fn Allotment.thinned_are_listed(self, births: [Birth], spare: Int) {
+  claim every birth in @thinned(births, spare) { births.count_of(birth) > 0 }
+
+  if births.size > 0 { @thinned_are_listed(births[..births.size - 1], spare) }
+}
+
+proof fn Effect.kept_are_alive(self, seed: Int, now: Int, budget: Size?) {
+  claim every birth in @kept(seed, now, budget) { can_be_shown(birth, now) }
 
   @shown_are_alive(seed, now)
-  allotment.covered_are_listed(shown)
+  if budget is some(limit) {
+    shown = @shown(seed, @tiers, now)
+    @allotment(limit).thinned_are_listed(shown, @allotment(limit).spare(shown))
+  }
 }
 
 proof fn Effect.kept_only_grows(self, seed: Int, now: Int, smaller: Size, larger: Size?) {

@@ -1,0 +1,120 @@
+// Puts a frame together, a tier at a time.
+part of bursts
+
+// Says that these are the particles of some births, in order, as they are now.
+spec fn Effect.is_frame_of(
+  self,
+  particles: [Particle<Look>],
+  births: [Birth],
+  now: Micros,
+) -> Bool {
+  particles.size == births.size and every i, birth in births {
+    age = now - birth.time
+    @particle(birth, age) returns _ and identical(particles[i], @particle(birth, age))
+  }
+}
+
+// With no budget, every living particle is shown, so the shares don't come into it.
+fn Effect.whole_frame(self, seed: Int, now: Micros) -> List<Particle<Look>> {
+  claim @is_frame_of(result, @shown(seed, @tiers, now), now)
+
+  var particles = List<Particle<Look>>()
+  for at, tier in @tiers {
+    invariant @is_frame_of(particles, @shown(seed, @tiers[..at], now), now)
+
+    // No list can be as long as the largest Size, so asking for that many leaves none out.
+    @add_particles(edit particles, @living(seed, tier, now, Size.largest()), now)
+  }
+
+  particles
+}
+
+// Goes down the list of the living until there's only room for the reserved particles that are
+// further on, and ends with those. The tiers that it doesn't get to aren't searched.
+fn Effect.thinned_frame(self, seed: Int, now: Micros, budget: Size) -> List<Particle<Look>> {
+  spec shown = @shown(seed, @tiers, now)
+  spec allotment = @allotment(budget)
+  claim @is_frame_of(result, @kept(seed, now, budget), now)
+  claim result.size == min(shown.size, budget)
+
+  proof allotment.fits(shown)
+  reserved = @reserved(seed, now, budget)
+  var room = Room {
+    budget,
+    owed: reserved,
+    allotment: proof_only(allotment),
+    shown: proof_only(shown),
+  }
+
+  var particles = List<Particle<Look>>()
+  for at, tier in @tiers {
+    invariant room.is_full() or room.taken == @shown(seed, @tiers[..at], now).size
+    invariant @is_frame_of(particles, shown[..room.taken], now)
+
+    if room.is_full() { break }
+
+    proof @shown_in_tiers(seed, now, at)
+    entries = @living(seed, tier, now, budget - room.taken)
+    count = room.admit(entries)
+    @add_particles(edit particles, entries[..count], now)
+  }
+
+  proof allotment.thinned_when_stopped(shown, room.taken, room.owed)
+  for at, birth in room.owed {
+    invariant @is_frame_of(particles, shown[..room.taken] + room.owed[..at], now)
+
+    particles.push(@particle(birth, now - birth.time))
+  }
+
+  particles
+}
+
+// This adds to the frame in place, since a large one takes about a fifth longer with a list of its
+// births in between.
+fn Effect.add_particles(
+  self,
+  edit particles: List<Particle<Look>>,
+  entries: [Entry<Birth>],
+  now: Micros,
+) {
+  from self
+  claim (old particles).is_prefix_of(particles)
+  claim @is_frame_of(particles[old particles.size..], entries.map(entry => entry.item), now)
+
+  particles.reserve(entries.size)
+  for entry in entries { particles.push(@particle(entry.item, now - entry.item.time)) }
+}
+
+// What has become of a budget's places. The first `taken` of the living have one each, and one is
+// held for each of the reserved particles after them, which are in `owed`.
+type Room {
+  budget: Size,
+  owed: [Birth],
+  taken: Size = 0,
+  allotment: ProofOnly<Allotment>,
+  shown: ProofOnly<List<Birth>>,
+}
+  claim @allotment.budget == @budget and @allotment.is_partway(@shown, @taken, @owed)
+
+fn Room.is_full(self) -> Bool { @taken + @owed.size == @budget }
+
+// Gives places to the next of the living until it's full, and returns how many got one.
+fn Room.admit(edit self, next: [Entry<Birth>]) -> Size {
+  proved require next.map(entry => entry.item).is_prefix_of(@shown[@taken..])
+  claim @taken == old @taken + result
+  claim result == next.size or (result < next.size and @is_full())
+
+  for count, entry in next {
+    invariant @taken == old @taken + count and @allotment.is_partway(@shown, @taken, @owed)
+
+    if @is_full() { return count }
+
+    proof @allotment.one_further(@shown, @taken, @owed)
+
+    // A layer's reserved particles come before its others, so the layer is enough to know one by.
+    if @owed.first()?.layer == entry.item.layer { @owed = @owed[1..] }
+    @taken += 1
+  }
+
+  next.size
+}
