@@ -70,19 +70,19 @@ pub fn Effect.particles_at(
   time: Duration,
   budget: Size? = none,
 ) -> List<Particle<Look>> uses nothing {
-  spec shown = @shown(seed, @tiers, time.micros())
-  spec kept = @kept(seed, time.micros(), budget)
+  spec living = @living(seed, @tiers, time.micros())
+  spec shown = @shown(seed, time.micros(), budget)
   claim if budget is some(limit) { result.size <= limit }
-  claim result.size == min(shown.size, budget else shown.size)
-  claim result.size == kept.size and every i, particle in result {
-    identical(particle, @particle(kept[i], time.micros() - kept[i].time))
+  claim result.size == min(living.size, budget else living.size)
+  claim result.size == shown.size and every i, particle in result {
+    identical(particle, @particle(shown[i], time.micros() - shown[i].time))
   }
 
   // Nothing is seen before its birth, or at or after its death.
   claim every particle in result { particle.is_alive_at(time.micros()) }
 
   now = time.micros()
-  proof @kept_are_alive(seed, now, budget)
+  proof @shown_are_alive(seed, now, budget)
   if budget is some(limit) { @thinned_frame(seed, now, limit) } else { @whole_frame(seed, now) }
 }
 

@@ -70,26 +70,26 @@ Counting is Collector {
 type Thinning {
   now: Int,
   shortlist: Shortlist<Birth>,
-  seen: ProofOnly<List<Birth>> = proof_only([]),
+  offered: ProofOnly<List<Birth>> = proof_only([]),
 }
-  claim identical(@shortlist.kept(), lowest_living(@seen, @now, @shortlist.budget))
+  claim identical(@shortlist.kept(), lowest_living(@offered, @now, @shortlist.budget))
 
 Thinning is Collector {
   spec fn has_added(self, earlier: Thinning, births: [Birth]) -> Bool {
     @now == earlier.now
       and @shortlist.budget == earlier.shortlist.budget
-      and identical(@seen, earlier.seen + births)
+      and identical(@offered, earlier.offered + births)
   }
 
   fn add(edit self, run: Run) {
     for serial in run.serials.first..run.serials.end {
-      spec done = @seen + run.births()[..serial - run.serials.first]
+      spec done = @offered + run.births()[..serial - run.serials.first]
 
       invariant identical(@shortlist.kept(), lowest_living(done, @now, @shortlist.budget))
 
       spec next = run.origin.nth(run.serials.schedule, serial)
       proof lowest_living_of_one_more(done, next, @now, @shortlist.budget)
-      prove identical(@seen + run.births()[..serial + 1 - run.serials.first], done + [next])
+      prove identical(@offered + run.births()[..serial + 1 - run.serials.first], done + [next])
 
       rank = rank_of(run.id(serial))
       if not @shortlist.could_keep(rank) { continue }
@@ -98,7 +98,7 @@ Thinning is Collector {
       if birth.is_alive_at(@now) { @shortlist.add(Entry { rank, item: birth }) }
     }
 
-    @seen = proof_only(@seen + run.births())
+    @offered = proof_only(@offered + run.births())
   }
 }
 

@@ -16,14 +16,14 @@ spec fn Effect.is_frame_of(
 
 // With no budget, every living particle is shown, so the shares don't come into it.
 fn Effect.whole_frame(self, seed: Int, now: Micros) -> List<Particle<Look>> {
-  claim @is_frame_of(result, @shown(seed, @tiers, now), now)
+  claim @is_frame_of(result, @living(seed, @tiers, now), now)
 
   var particles = List<Particle<Look>>()
   for at, tier in @tiers {
-    invariant @is_frame_of(particles, @shown(seed, @tiers[..at], now), now)
+    invariant @is_frame_of(particles, @living(seed, @tiers[..at], now), now)
 
     // No list can be as long as the largest Size, so asking for that many leaves none out.
-    @add_particles(edit particles, @living(seed, tier, now, Size.largest()), now)
+    @add_particles(edit particles, @find_lowest_living(seed, tier, now, Size.largest()), now)
   }
 
   particles
@@ -32,36 +32,36 @@ fn Effect.whole_frame(self, seed: Int, now: Micros) -> List<Particle<Look>> {
 // Goes down the list of the living until there's only room for the reserved particles that are
 // further on, and ends with those. The tiers that it doesn't get to aren't searched.
 fn Effect.thinned_frame(self, seed: Int, now: Micros, budget: Size) -> List<Particle<Look>> {
-  spec shown = @shown(seed, @tiers, now)
+  spec living = @living(seed, @tiers, now)
   spec allotment = @allotment(budget)
-  claim @is_frame_of(result, @kept(seed, now, budget), now)
-  claim result.size == min(shown.size, budget)
+  claim @is_frame_of(result, @shown(seed, now, budget), now)
+  claim result.size == min(living.size, budget)
 
-  proof allotment.fits(shown)
+  proof allotment.fits(living)
   reserved = @reserved(seed, now, budget)
   var room = Room {
     budget,
     owed: reserved,
     allotment: proof_only(allotment),
-    shown: proof_only(shown),
+    living: proof_only(living),
   }
 
   var particles = List<Particle<Look>>()
   for at, tier in @tiers {
-    invariant room.is_full() or room.taken == @shown(seed, @tiers[..at], now).size
-    invariant @is_frame_of(particles, shown[..room.taken], now)
+    invariant room.is_full() or room.taken == @living(seed, @tiers[..at], now).size
+    invariant @is_frame_of(particles, living[..room.taken], now)
 
     if room.is_full() { break }
 
-    proof @shown_in_tiers(seed, now, at)
-    entries = @living(seed, tier, now, budget - room.taken)
+    proof @living_in_tiers(seed, now, at)
+    entries = @find_lowest_living(seed, tier, now, budget - room.taken)
     count = room.admit(entries)
     @add_particles(edit particles, entries[..count], now)
   }
 
-  proof allotment.thinned_when_stopped(shown, room.taken, room.owed)
+  proof allotment.thinned_when_stopped(living, room.taken, room.owed)
   for at, birth in room.owed {
-    invariant @is_frame_of(particles, shown[..room.taken] + room.owed[..at], now)
+    invariant @is_frame_of(particles, living[..room.taken] + room.owed[..at], now)
 
     particles.push(@particle(birth, now - birth.time))
   }
@@ -92,24 +92,24 @@ type Room {
   owed: [Birth],
   taken: Size = 0,
   allotment: ProofOnly<Allotment>,
-  shown: ProofOnly<List<Birth>>,
+  living: ProofOnly<List<Birth>>,
 }
-  claim @allotment.budget == @budget and @allotment.is_partway(@shown, @taken, @owed)
+  claim @allotment.budget == @budget and @allotment.is_partway(@living, @taken, @owed)
 
 fn Room.is_full(self) -> Bool { @taken + @owed.size == @budget }
 
 // Gives places to the next of the living until it's full, and returns how many got one.
 fn Room.admit(edit self, next: [Entry<Birth>]) -> Size {
-  proved require next.map(entry => entry.item).is_prefix_of(@shown[@taken..])
+  proved require next.map(entry => entry.item).is_prefix_of(@living[@taken..])
   claim @taken == old @taken + result
   claim result == next.size or (result < next.size and @is_full())
 
   for count, entry in next {
-    invariant @taken == old @taken + count and @allotment.is_partway(@shown, @taken, @owed)
+    invariant @taken == old @taken + count and @allotment.is_partway(@living, @taken, @owed)
 
     if @is_full() { return count }
 
-    proof @allotment.one_further(@shown, @taken, @owed)
+    proof @allotment.one_further(@living, @taken, @owed)
 
     // A layer's reserved particles come before its others, so the layer is enough to know one by.
     if @owed.first()?.layer == entry.item.layer { @owed = @owed[1..] }

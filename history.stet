@@ -114,12 +114,12 @@ spec fn Effect.listed(self, seed: Int, from: Int, to: Int) -> [Birth] {
 
 spec fn time_then_id(birth: Birth) -> Int { birth.time * (1 << 64) + birth.id }
 
-// The living particles of some tiers, in the order that `particles_at` has to list them.
-spec fn Effect.shown(self, seed: Int, tiers: [List<Size>], now: Int) -> [Birth] {
-  tiers.flat_map(tier => @shown_of(seed, tier, now))
+// All the living particles of some tiers, shown or not, in the order that a frame lists them.
+spec fn Effect.living(self, seed: Int, tiers: [List<Size>], now: Int) -> [Birth] {
+  tiers.flat_map(tier => @living_in(seed, tier, now))
 }
 
-spec fn Effect.shown_of(self, seed: Int, tier: [Size], now: Int) -> [Birth] {
+spec fn Effect.living_in(self, seed: Int, tier: [Size], now: Int) -> [Birth] {
   ordering.ordered(alive_at(@histories(seed, tier), now), by_id)
 }
 
@@ -133,9 +133,9 @@ spec fn alive_at(births: [Birth], now: Int) -> [Birth] {
 
 spec fn by_id(birth: Birth) -> Int { birth.id }
 
-// The particles that `particles_at` has to list.
-spec fn Effect.kept(self, seed: Int, now: Int, budget: Size?) -> [Birth] {
-  living = @shown(seed, @tiers, now)
+// Those of the living that `particles_at` has to show.
+spec fn Effect.shown(self, seed: Int, now: Int, budget: Size?) -> [Birth] {
+  living = @living(seed, @tiers, now)
   limit = budget else return living
   allotment = @allotment(limit)
   allotment.thinned(living, allotment.spare(living))

@@ -19,15 +19,20 @@ pub proof fn Effect.larger_budgets_only_add(
   }
 
   now = time.micros()
-  @kept_only_grows(seed, now, smaller, larger)
+  @shown_only_grows(seed, now, smaller, larger)
   if has_no_shares(@layers) {
-    @kept_without_shares(seed, now, smaller)
-    if larger is some(limit) { @kept_without_shares(seed, now, limit) }
+    @shown_without_shares(seed, now, smaller)
+    if larger is some(limit) { @shown_without_shares(seed, now, limit) }
   }
 
   if @particles_at(seed, time, smaller) returns few
       and @particles_at(seed, time, larger) returns many {
-    ordering.subsequence_of_products(@kept(seed, now, smaller), @kept(seed, now, larger), few, many)
+    ordering.subsequence_of_products(
+      @shown(seed, now, smaller),
+      @shown(seed, now, larger),
+      few,
+      many,
+    )
   }
 }
 
@@ -38,13 +43,13 @@ pub proof fn Effect.shares_are_kept(self, seed: Int, now: Int, budget: Size, lay
 
   spec share = @layers[layer].emitter.budget_share
   spec living = ordering.ordered(alive_at(@history(seed, layer), now), by_id)
-  spec seen = of_layer(@kept(seed, now, budget), layer)
-  claim seen.is_prefix_of(living) and seen.size >= min(budget * share / 100, living.size)
+  spec shown = of_layer(@shown(seed, now, budget), layer)
+  claim shown.is_prefix_of(living) and shown.size >= min(budget * share / 100, living.size)
   claim is_rounded(@allotment(budget).places(layer), budget, share)
 
-  shown = @shown(seed, @tiers, now)
-  @layer_of_shown(seed, now, layer, @tiers.size)
-  @allotment(budget).thinned_of_layer(shown, @allotment(budget).spare(shown), layer)
+  everything = @living(seed, @tiers, now)
+  @layer_of_living(seed, now, layer, @tiers.size)
+  @allotment(budget).thinned_of_layer(everything, @allotment(budget).spare(everything), layer)
   if @rota is some(rota) { rota.dealt_is_rounded(layer, budget) }
 }
 
@@ -85,15 +90,15 @@ pub proof fn Effect.the_living_are_all_seen(
   to: Duration,
   time: Duration,
 ) {
-  claim if @births(seed, from, to) returns births and @particles_at(seed, time) returns seen {
+  claim if @births(seed, from, to) returns births and @particles_at(seed, time) returns shown {
     every birth in births {
       if birth.born.micros() <= time.micros() < birth.born.micros() + birth.life.micros() {
-        any particle in seen { is_same_particle(particle, birth) }
+        any particle in shown { is_same_particle(particle, birth) }
       }
     }
   }
 
-  @listed_are_shown(seed, from.micros(), to.micros(), time.micros())
+  @listed_are_among_living(seed, from.micros(), to.micros(), time.micros())
 }
 
 // A trail particle is born only while the parent that it names is alive, and its emitter counts

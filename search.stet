@@ -83,20 +83,29 @@ fn births_of_parents(span: Span, delay: Range<Duration>, active: Span) -> Span {
   )
 }
 
-// Finds the living particles of some layers that have the lowest ids.
-fn Effect.living(self, seed: Int, tier: [Size], now: Int, budget: Size) -> List<Entry<Birth>> {
-  claim identical(result.map(entry => entry.item), @shown_of(seed, tier, now).first_items(budget))
+// Of some layers' living particles, finds the `count` that have the lowest ids.
+fn Effect.find_lowest_living(
+  self,
+  seed: Int,
+  tier: [Size],
+  now: Int,
+  count: Size,
+) -> List<Entry<Birth>> {
+  claim identical(result.map(entry => entry.item), @living_in(seed, tier, now).first_items(count))
 
-  var thinning = Thinning { now, shortlist: Shortlist.new(budget) }
+  var thinning = Thinning { now, shortlist: Shortlist.new(count) }
   for at, index in tier {
-    invariant identical(alive_at(thinning.seen, now), alive_at(@histories(seed, tier[..at]), now))
+    invariant identical(
+      alive_at(thinning.offered, now),
+      alive_at(@histories(seed, tier[..at]), now),
+    )
 
     span = births_alive_at(now, @layers[index].emitter.life)
     @search(seed, index, span, edit thinning)
     proof @living_are_in_span(seed, index, now, span)
   }
 
-  proof lowest_living_are_by_id(thinning.seen, now, budget)
+  proof lowest_living_are_by_id(thinning.offered, now, count)
   thinning.shortlist.finish()
 }
 

@@ -24,14 +24,14 @@ fn rota_of<Look: Owned>(layers: [Layer<Look>]) -> Rota? {
 // Returns the living particles that have a place set aside, in the order that a frame lists them.
 fn Effect.reserved(self, seed: Int, now: Int, budget: Size) -> List<Birth> {
   spec allotment = @allotment(budget)
-  claim identical(result, allotment.covered(@shown(seed, @tiers, now)))
+  claim identical(result, allotment.covered(@living(seed, @tiers, now)))
 
-  proof if @rota is none { allotment.covers_nothing(@shown(seed, @tiers, now)) }
+  proof if @rota is none { allotment.covers_nothing(@living(seed, @tiers, now)) }
   rota = @rota else return []
   var births = List<Birth>()
   for at, tier in @tiers {
     // Tiers share no layer, so each can be done by itself.
-    invariant identical(births, allotment.covered(@shown(seed, @tiers[..at], now)))
+    invariant identical(births, allotment.covered(@living(seed, @tiers[..at], now)))
 
     proof @covered_in_tiers(seed, now, budget, at)
     births.append(@reserved_in(seed, tier, now, rota, budget))
@@ -50,7 +50,7 @@ fn Effect.reserved_in(
   budget: Size,
 ) -> List<Birth> {
   proved require identical(@rota, some(rota)), @is_tier(tier)
-  claim identical(result, @allotment(budget).covered(@shown_of(seed, tier, now)))
+  claim identical(result, @allotment(budget).covered(@living_in(seed, tier, now)))
 
   var births = List<Birth>()
   for at, index in tier {
@@ -58,7 +58,7 @@ fn Effect.reserved_in(
 
     places = rota.places(index, budget)
     if places > 0 {
-      births.append(@living(seed, [index], now, places).map(entry => entry.item))
+      births.append(@find_lowest_living(seed, [index], now, places).map(entry => entry.item))
     }
   }
 

@@ -35,8 +35,8 @@ spec fn can_be_shown(birth: Birth, now: Int) -> Bool {
   birth.time <= now < birth.time + birth.life and birth.life <= 1 << 60
 }
 
-proof fn Effect.shown_are_alive(self, seed: Int, now: Int) {
-  claim every birth in @shown(seed, @tiers, now) { can_be_shown(birth, now) }
+proof fn Effect.living_can_be_shown(self, seed: Int, now: Int) {
+  claim every birth in @living(seed, @tiers, now) { can_be_shown(birth, now) }
 
   prove every layer in 0..@layers.size {
     every birth in @history(seed, layer) { birth.life <= 1 << 60 }
@@ -45,7 +45,7 @@ proof fn Effect.shown_are_alive(self, seed: Int, now: Int) {
   }
 
   prove every tier in @tiers {
-    every birth in @shown_of(seed, tier, now) { can_be_shown(birth, now) }
+    every birth in @living_in(seed, tier, now) { can_be_shown(birth, now) }
   } by {
     prove every other in @histories(seed, tier) { other.life <= 1 << 60 }
     ordering.ordering_sorts(alive_at(@histories(seed, tier), now), by_id)
@@ -65,10 +65,10 @@ proof fn Effect.birth_is_in_a_history(self, seed: Int, layers: Int, birth: Birth
   }
 }
 
-proof fn Effect.living_birth_is_in_tier(self, seed: Int, tier: [Size], now: Int, birth: Birth) {
+proof fn Effect.birth_is_in_its_tier(self, seed: Int, tier: [Size], now: Int, birth: Birth) {
   require birth.layer < @layers.size, @history(seed, birth.layer).count_of(birth) > 0
   require tier.has(birth.layer), birth.time <= now < birth.time + birth.life
-  claim @shown_of(seed, tier, now).count_of(birth) > 0
+  claim @living_in(seed, tier, now).count_of(birth) > 0
 
   if tier.find(birth.layer) is some(at) {
     prove identical(
@@ -80,29 +80,31 @@ proof fn Effect.living_birth_is_in_tier(self, seed: Int, tier: [Size], now: Int,
   ordering.ordering_sorts(alive_at(@histories(seed, tier), now), by_id)
 }
 
-proof fn Effect.living_birth_is_shown(self, seed: Int, now: Int, birth: Birth) {
+proof fn Effect.birth_is_among_living(self, seed: Int, now: Int, birth: Birth) {
   require @all_births(seed).count_of(birth) > 0, birth.time <= now < birth.time + birth.life
-  claim @shown(seed, @tiers, now).count_of(birth) > 0
+  claim @living(seed, @tiers, now).count_of(birth) > 0
 
   @birth_is_in_a_history(seed, @layers.size, birth)
   if @tiers.find_where(tier => tier.has(birth.layer)) is some(at) {
-    @living_birth_is_in_tier(seed, @tiers[at], now, birth)
-    @shown_in_tiers(seed, now, at)
+    @birth_is_in_its_tier(seed, @tiers[at], now, birth)
+    @living_in_tiers(seed, now, at)
   }
 }
 
-proof fn Effect.listed_are_shown(self, seed: Int, from: Int, to: Int, now: Int) {
+proof fn Effect.listed_are_among_living(self, seed: Int, from: Int, to: Int, now: Int) {
   claim every birth in @listed(seed, from, to) { from <= birth.time < to }
   claim every birth in @listed(seed, from, to) {
     if birth.time <= now < birth.time + birth.life {
-      any other in @shown(seed, @tiers, now) { identical(other, birth) }
+      any other in @living(seed, @tiers, now) { identical(other, birth) }
     }
   }
 
   ordering.ordering_sorts(born_during(@all_births(seed), from, to), time_then_id)
   prove every birth in @listed(seed, from, to) {
-    if birth.time <= now < birth.time + birth.life { @shown(seed, @tiers, now).count_of(birth) > 0 }
+    if birth.time <= now < birth.time + birth.life {
+      @living(seed, @tiers, now).count_of(birth) > 0
+    }
   } by {
-    @living_birth_is_shown(seed, now, birth)
+    @birth_is_among_living(seed, now, birth)
   }
 }

@@ -11,7 +11,7 @@ spec fn Effect.firsts(self, seed: Int, tier: [Size], now: Int, budget: Size) -> 
 }
 
 spec fn Effect.firsts_of(self, seed: Int, layer: Size, now: Int, budget: Size) -> [Birth] {
-  living = @shown_of(seed, [layer], now)
+  living = @living_in(seed, [layer], now)
   living[..min(@allotment(budget).places(layer), living.size)]
 }
 
@@ -123,8 +123,8 @@ proof fn Effect.layer_of_histories(self, seed: Int, tier: [Size], now: Int, laye
 proof fn Effect.layer_of_tier(self, seed: Int, tier: [Size], now: Int, layer: Int) {
   require @is_tier(tier)
   claim identical(
-    of_layer(@shown_of(seed, tier, now), layer),
-    if any index in tier { index == layer } { @shown_of(seed, [layer], now) } else { [] },
+    of_layer(@living_in(seed, tier, now), layer),
+    if any index in tier { index == layer } { @living_in(seed, [layer], now) } else { [] },
   )
 
   @layer_of_histories(seed, tier, now, layer)
@@ -144,7 +144,7 @@ proof fn Effect.firsts_of_one(self, seed: Int, layer: Size, now: Int, budget: Si
 
   @histories_of_tier(seed, [layer], now)
   ordering.ordering_sorts(alive_at(@histories(seed, [layer]), now), by_id)
-  prove every birth in @shown_of(seed, [layer], now) { birth.layer == layer }
+  prove every birth in @living_in(seed, [layer], now) { birth.layer == layer }
   ordering.ordering_twice_changes_nothing(firsts, by_id)
 }
 
@@ -183,21 +183,21 @@ proof fn Effect.firsts_are_covered(self, seed: Int, tier: [Size], now: Int, budg
   require @is_tier(tier)
 
   spec firsts = @firsts(seed, tier, now, budget)
-  spec shown = @shown_of(seed, tier, now)
-  spec covered = @allotment(budget).covered(shown)
+  spec living = @living_in(seed, tier, now)
+  spec covered = @allotment(budget).covered(living)
   claim identical(ordering.ordered(firsts, by_id), covered)
 
   @firsts_of_tier(seed, tier, now, budget)
   ties_go_by_layer(firsts)
   @histories_of_tier(seed, tier, now)
-  @allotment(budget).covered_keeps_order(shown)
+  @allotment(budget).covered_keeps_order(living)
   prove every layer: Int {
     identical(of_layer(ordering.ordered(firsts, by_id), layer), of_layer(covered, layer))
   } by {
     ordering.ordering_filtered(firsts, by_id, birth => birth.layer == layer)
     @layer_of_firsts(seed, tier, now, budget, layer)
     @layer_of_tier(seed, tier, now, layer)
-    @allotment(budget).covered_of_layer(shown, layer)
+    @allotment(budget).covered_of_layer(living, layer)
     if any index in tier { index == layer } { @firsts_of_one(seed, layer, now, budget) }
   }
 
@@ -205,16 +205,16 @@ proof fn Effect.firsts_are_covered(self, seed: Int, tier: [Size], now: Int, budg
 }
 
 // A layer's particles are all in its own tier.
-proof fn Effect.layer_of_shown(self, seed: Int, now: Int, layer: Size, tiers: Size) {
+proof fn Effect.layer_of_living(self, seed: Int, now: Int, layer: Size, tiers: Size) {
   require tiers <= @tiers.size
   decreases tiers
   claim identical(
-    of_layer(@shown(seed, @tiers[..tiers], now), layer),
-    if any at in 0..tiers { @tiers[at].has(layer) } { @shown_of(seed, [layer], now) } else { [] },
+    of_layer(@living(seed, @tiers[..tiers], now), layer),
+    if any at in 0..tiers { @tiers[at].has(layer) } { @living_in(seed, [layer], now) } else { [] },
   )
 
   if tiers > 0 {
-    @layer_of_shown(seed, now, layer, tiers - 1)
+    @layer_of_living(seed, now, layer, tiers - 1)
     @layer_of_tier(seed, @tiers[tiers - 1], now, layer)
     @is_in_one_tier(layer, tiers - 1)
   }
@@ -242,10 +242,10 @@ proof fn Effect.covered_in_tiers(self, seed: Int, now: Int, budget: Size, at: Si
   require at < @tiers.size
 
   spec allotment = @allotment(budget)
-  spec early = @shown(seed, @tiers[..at], now)
-  spec late = @shown_of(seed, @tiers[at], now)
+  spec early = @living(seed, @tiers[..at], now)
+  spec late = @living_in(seed, @tiers[at], now)
   claim identical(
-    allotment.covered(@shown(seed, @tiers[..at + 1], now)),
+    allotment.covered(@living(seed, @tiers[..at + 1], now)),
     allotment.covered(early) + allotment.covered(late),
   )
 
@@ -253,7 +253,7 @@ proof fn Effect.covered_in_tiers(self, seed: Int, now: Int, budget: Size, at: Si
   ordering.ordering_sorts(alive_at(@histories(seed, @tiers[at]), now), by_id)
   prove every birth in late { of_layer(early, birth.layer).size == 0 } by {
     @is_in_one_tier(birth.layer, at)
-    @layer_of_shown(seed, now, birth.layer, at)
+    @layer_of_living(seed, now, birth.layer, at)
   }
 
   allotment.covered_join(early, late)

@@ -83,9 +83,9 @@ proof fn Allotment.thinned_with_room(self, births: [Birth], spare: Int) {
 }
 
 proof fn Allotment.thinned_of_layer(self, births: [Birth], spare: Int, layer: Int) {
-  spec seen = of_layer(@thinned(births, spare), layer)
-  claim seen.is_prefix_of(of_layer(births, layer))
-  claim seen.size >= min(@places(layer), of_layer(births, layer).size)
+  spec shown = of_layer(@thinned(births, spare), layer)
+  claim shown.is_prefix_of(of_layer(births, layer))
+  claim shown.size >= min(@places(layer), of_layer(births, layer).size)
 
   if births.size > 0 {
     earlier = births[..births.size - 1]
@@ -158,37 +158,37 @@ proof fn Allotment.thinned_are_listed(self, births: [Birth], spare: Int) {
   if births.size > 0 { @thinned_are_listed(births[..births.size - 1], spare) }
 }
 
-proof fn Effect.kept_are_alive(self, seed: Int, now: Int, budget: Size?) {
-  claim every birth in @kept(seed, now, budget) { can_be_shown(birth, now) }
+proof fn Effect.shown_are_alive(self, seed: Int, now: Int, budget: Size?) {
+  claim every birth in @shown(seed, now, budget) { can_be_shown(birth, now) }
 
-  @shown_are_alive(seed, now)
+  @living_can_be_shown(seed, now)
   if budget is some(limit) {
-    shown = @shown(seed, @tiers, now)
-    @allotment(limit).thinned_are_listed(shown, @allotment(limit).spare(shown))
+    living = @living(seed, @tiers, now)
+    @allotment(limit).thinned_are_listed(living, @allotment(limit).spare(living))
   }
 }
 
-proof fn Effect.kept_only_grows(self, seed: Int, now: Int, smaller: Size, larger: Size?) {
+proof fn Effect.shown_only_grows(self, seed: Int, now: Int, smaller: Size, larger: Size?) {
   require smaller <= (larger else smaller)
-  claim ordering.is_subsequence(@kept(seed, now, smaller), @kept(seed, now, larger))
+  claim ordering.is_subsequence(@shown(seed, now, smaller), @shown(seed, now, larger))
 
-  shown = @shown(seed, @tiers, now)
+  living = @living(seed, @tiers, now)
   (few, many) = (@allotment(smaller), @allotment(larger else smaller))
-  few.grows(many, shown)
-  spare = if larger is none { max(shown.size, smaller) } else { many.spare(shown) }
-  few.thinned_only_grows(many, shown, few.spare(shown), spare)
-  if larger is none { many.thinned_with_room(shown, spare) }
+  few.grows(many, living)
+  spare = if larger is none { max(living.size, smaller) } else { many.spare(living) }
+  few.thinned_only_grows(many, living, few.spare(living), spare)
+  if larger is none { many.thinned_with_room(living, spare) }
 }
 
-proof fn Effect.kept_without_shares(self, seed: Int, now: Int, budget: Size) {
+proof fn Effect.shown_without_shares(self, seed: Int, now: Int, budget: Size) {
   require has_no_shares(@layers)
-  claim identical(@kept(seed, now, budget), @shown(seed, @tiers, now).first_items(budget))
+  claim identical(@shown(seed, now, budget), @living(seed, @tiers, now).first_items(budget))
 
-  (shown, allotment) = (@shown(seed, @tiers, now), @allotment(budget))
-  allotment.covers_nothing(shown)
-  if budget < shown.size {
-    allotment.thinned_when_full(shown, budget)
+  (living, allotment) = (@living(seed, @tiers, now), @allotment(budget))
+  allotment.covers_nothing(living)
+  if budget < living.size {
+    allotment.thinned_when_full(living, budget)
   } else {
-    allotment.thinned_with_room(shown, budget)
+    allotment.thinned_with_room(living, budget)
   }
 }

@@ -50,10 +50,10 @@ proof fn span_with_the_living(births: [Birth], now: Int, span: Span) {
   claim identical(alive_at(born_during(births, span.from, span.to), now), alive_at(births, now))
 }
 
-proof fn Effect.shown_in_tiers(self, seed: Int, now: Int, at: Int) {
+proof fn Effect.living_in_tiers(self, seed: Int, now: Int, at: Int) {
   require 0 <= at < @tiers.size
 
-  spec through = @shown(seed, @tiers[..at + 1], now)
-  claim identical(through, @shown(seed, @tiers[..at], now) + @shown_of(seed, @tiers[at], now))
-  claim identical(@shown(seed, @tiers, now), through + @shown(seed, @tiers[at + 1..], now))
+  spec through = @living(seed, @tiers[..at + 1], now)
+  claim identical(through, @living(seed, @tiers[..at], now) + @living_in(seed, @tiers[at], now))
+  claim identical(@living(seed, @tiers, now), through + @living(seed, @tiers[at + 1..], now))
 }
