@@ -38,10 +38,10 @@ fn Effect.thinned_frame(self, seed: Int, now: Micros, budget: Size) -> List<Part
   claim result.size == min(living.size, budget)
 
   proof allotment.fits(living)
-  reserved = @reserved(seed, now, budget)
+  reserved = @find_reserved(seed, now, budget)
   var room = Room {
     budget,
-    owed: reserved,
+    reserved_ahead: reserved,
     allotment: proof_only(allotment),
     living: proof_only(living),
   }
@@ -59,9 +59,9 @@ fn Effect.thinned_frame(self, seed: Int, now: Micros, budget: Size) -> List<Part
     @add_particles(edit particles, entries[..count], now)
   }
 
-  proof allotment.thinned_when_stopped(living, room.taken, room.owed)
-  for at, birth in room.owed {
-    invariant @is_frame_of(particles, living[..room.taken] + room.owed[..at], now)
+  proof allotment.thinned_when_stopped(living, room.taken, room.reserved_ahead)
+  for at, birth in room.reserved_ahead {
+    invariant @is_frame_of(particles, living[..room.taken] + room.reserved_ahead[..at], now)
 
     particles.push(@particle(birth, now - birth.time))
   }
@@ -86,17 +86,17 @@ fn Effect.add_particles(
 }
 
 // What has become of a budget's places. The first `taken` of the living have one each, and one is
-// held for each of the reserved particles after them, which are in `owed`.
+// held for each of the reserved particles after them, which are in `reserved_ahead`.
 type Room {
   budget: Size,
-  owed: [Birth],
+  reserved_ahead: [Birth],
   taken: Size = 0,
   allotment: ProofOnly<Allotment>,
   living: ProofOnly<List<Birth>>,
 }
-  claim @allotment.budget == @budget and @allotment.is_partway(@living, @taken, @owed)
+  claim @allotment.budget == @budget and @allotment.is_partway(@living, @taken, @reserved_ahead)
 
-fn Room.is_full(self) -> Bool { @taken + @owed.size == @budget }
+fn Room.is_full(self) -> Bool { @taken + @reserved_ahead.size == @budget }
 
 // Gives places to the next of the living until it's full, and returns how many got one.
 fn Room.admit(edit self, next: [Entry<Birth>]) -> Size {
@@ -105,14 +105,15 @@ fn Room.admit(edit self, next: [Entry<Birth>]) -> Size {
   claim result == next.size or (result < next.size and @is_full())
 
   for count, entry in next {
-    invariant @taken == old @taken + count and @allotment.is_partway(@living, @taken, @owed)
+    invariant @taken == old @taken + count
+      and @allotment.is_partway(@living, @taken, @reserved_ahead)
 
     if @is_full() { return count }
 
-    proof @allotment.one_further(@living, @taken, @owed)
+    proof @allotment.one_further(@living, @taken, @reserved_ahead)
 
     // A layer's reserved particles come before its others, so the layer is enough to know one by.
-    if @owed.first()?.layer == entry.item.layer { @owed = @owed[1..] }
+    if @reserved_ahead.first()?.layer == entry.item.layer { @reserved_ahead = @reserved_ahead[1..] }
     @taken += 1
   }
 

@@ -154,26 +154,27 @@ spec fn of_layer(births: [Birth], layer: Int) -> [Birth] {
   births.filter(birth => birth.layer == layer)
 }
 
-// Says that a particle gets one of its layer's places, given those that are listed before it.
-spec fn Allotment.covers(self, earlier: [Birth], birth: Birth) -> Bool {
+// A particle is reserved if it gets one of its layer's places, given those that are listed before
+// it.
+spec fn Allotment.reserves(self, earlier: [Birth], birth: Birth) -> Bool {
   of_layer(earlier, birth.layer).size < @places(birth.layer)
 }
 
-spec fn Allotment.covered(self, births: [Birth]) -> [Birth] {
+spec fn Allotment.reserved(self, births: [Birth]) -> [Birth] {
   claim result.size <= births.size
 
   last = births.last() else return []
   earlier = births[..births.size - 1]
-  if @covers(earlier, last) { @covered(earlier) + [last] } else { @covered(earlier) }
+  if @reserves(earlier, last) { @reserved(earlier) + [last] } else { @reserved(earlier) }
 }
 
 // The rest of the budget, with the places that a layer has too few particles to use.
-spec fn Allotment.spare(self, births: [Birth]) -> Int { @budget - @covered(births).size }
+spec fn Allotment.spare(self, births: [Birth]) -> Int { @budget - @reserved(births).size }
 
-// The particles that are covered, and the first `spare` of the others.
+// The particles that are reserved, and the first `spare` of the others.
 spec fn Allotment.thinned(self, births: [Birth], spare: Int) -> [Birth] {
   last = births.last() else return []
   earlier = births[..births.size - 1]
-  is_kept = @covers(earlier, last) or earlier.size - @covered(earlier).size < spare
+  is_kept = @reserves(earlier, last) or earlier.size - @reserved(earlier).size < spare
   if is_kept { @thinned(earlier, spare) + [last] } else { @thinned(earlier, spare) }
 }

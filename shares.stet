@@ -1,4 +1,5 @@
-// Finds the particles that the emitters' shares of a budget keep, whatever their priorities.
+// Finds the reserved particles, which are those that the emitters' shares of a budget keep,
+// whatever their priorities.
 part of bursts
 
 spec fn is_rota_of<Look: Owned>(rota: Rota?, layers: [Layer<Look>]) -> Bool {
@@ -21,27 +22,27 @@ fn rota_of<Look: Owned>(layers: [Layer<Look>]) -> Rota? {
   Rota.new(layers.map(layer => Percent(layer.emitter.budget_share)))
 }
 
-// Returns the living particles that have a place set aside, in the order that a frame lists them.
-fn Effect.reserved(self, seed: Int, now: Int, budget: Size) -> List<Birth> {
+// Returns the reserved particles, in the order that a frame lists them.
+fn Effect.find_reserved(self, seed: Int, now: Int, budget: Size) -> List<Birth> {
   spec allotment = @allotment(budget)
-  claim identical(result, allotment.covered(@living(seed, @tiers, now)))
+  claim identical(result, allotment.reserved(@living(seed, @tiers, now)))
 
-  proof if @rota is none { allotment.covers_nothing(@living(seed, @tiers, now)) }
+  proof if @rota is none { allotment.reserves_nothing(@living(seed, @tiers, now)) }
   rota = @rota else return []
   var births = List<Birth>()
   for at, tier in @tiers {
     // Tiers share no layer, so each can be done by itself.
-    invariant identical(births, allotment.covered(@living(seed, @tiers[..at], now)))
+    invariant identical(births, allotment.reserved(@living(seed, @tiers[..at], now)))
 
-    proof @covered_in_tiers(seed, now, budget, at)
-    births.append(@reserved_in(seed, tier, now, rota, budget))
+    proof @reserved_in_tiers(seed, now, budget, at)
+    births.append(@find_reserved_in(seed, tier, now, rota, budget))
   }
 
   births
 }
 
 // Does the same for one tier.
-fn Effect.reserved_in(
+fn Effect.find_reserved_in(
   self,
   seed: Int,
   tier: [Size],
@@ -50,11 +51,11 @@ fn Effect.reserved_in(
   budget: Size,
 ) -> List<Birth> {
   proved require identical(@rota, some(rota)), @is_tier(tier)
-  claim identical(result, @allotment(budget).covered(@living_in(seed, tier, now)))
+  claim identical(result, @allotment(budget).reserved(@living_in(seed, tier, now)))
 
   var births = List<Birth>()
   for at, index in tier {
-    invariant identical(births, @firsts(seed, tier[..at], now, budget))
+    invariant identical(births, @reserved_by_layer(seed, tier[..at], now, budget))
 
     places = rota.places(index, budget)
     if places > 0 {
@@ -66,7 +67,7 @@ fn Effect.reserved_in(
   births.sort_by(birth => birth.id)
   proof {
     ordering.stable_sort_is_ordered(births, found, (a, b) => a.id < b.id, by_id)
-    @firsts_are_covered(seed, tier, now, budget)
+    @sorting_merges_reserved(seed, tier, now, budget)
   }
 
   births

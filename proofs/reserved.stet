@@ -1,4 +1,4 @@
-// Why searching each layer for its lowest ids finds just the particles that the shares cover.
+// Why searching each layer for its lowest ids finds just the reserved particles.
 part of bursts
 
 spec fn Effect.is_tier(self, tier: [Size]) -> Bool {
@@ -6,11 +6,11 @@ spec fn Effect.is_tier(self, tier: [Size]) -> Bool {
 }
 
 // The lowest ids of each layer that there are places for, a layer at a time.
-spec fn Effect.firsts(self, seed: Int, tier: [Size], now: Int, budget: Size) -> [Birth] {
-  tier.flat_map(layer => @firsts_of(seed, layer, now, budget))
+spec fn Effect.reserved_by_layer(self, seed: Int, tier: [Size], now: Int, budget: Size) -> [Birth] {
+  tier.flat_map(layer => @reserved_for(seed, layer, now, budget))
 }
 
-spec fn Effect.firsts_of(self, seed: Int, layer: Size, now: Int, budget: Size) -> [Birth] {
+spec fn Effect.reserved_for(self, seed: Int, layer: Size, now: Int, budget: Size) -> [Birth] {
   living = @living_in(seed, [layer], now)
   living[..min(@allotment(budget).places(layer), living.size)]
 }
@@ -46,15 +46,15 @@ proof fn ties_go_by_layer(births: [Birth]) {
   }
 }
 
-proof fn Allotment.covered_keeps_order(self, births: [Birth]) {
+proof fn Allotment.reserved_keeps_order(self, births: [Birth]) {
   require is_by_id_and_layer(births)
-  claim is_by_id_and_layer(@covered(births))
+  claim is_by_id_and_layer(@reserved(births))
 
   if births.last() is some(last) {
     earlier = births[..births.size - 1]
-    @covered_keeps_order(earlier)
-    @covered_are_listed(earlier)
-    prove every birth in @covered(earlier) { may_precede(birth, last) }
+    @reserved_keeps_order(earlier)
+    @reserved_are_listed(earlier)
+    prove every birth in @reserved(earlier) { may_precede(birth, last) }
   }
 }
 
@@ -135,73 +135,80 @@ proof fn Effect.layer_of_tier(self, seed: Int, tier: [Size], now: Int, layer: In
   )
 }
 
-proof fn Effect.firsts_of_one(self, seed: Int, layer: Size, now: Int, budget: Size) {
+proof fn Effect.reserved_for_is_in_order(self, seed: Int, layer: Size, now: Int, budget: Size) {
   require layer < @layers.size
 
-  spec firsts = @firsts_of(seed, layer, now, budget)
-  claim every birth in firsts { birth.layer == layer }
-  claim identical(ordering.ordered(firsts, by_id), firsts)
+  spec own = @reserved_for(seed, layer, now, budget)
+  claim every birth in own { birth.layer == layer }
+  claim identical(ordering.ordered(own, by_id), own)
 
   @histories_of_tier(seed, [layer], now)
   ordering.ordering_sorts(alive_at(@histories(seed, [layer]), now), by_id)
   prove every birth in @living_in(seed, [layer], now) { birth.layer == layer }
-  ordering.ordering_twice_changes_nothing(firsts, by_id)
+  ordering.ordering_twice_changes_nothing(own, by_id)
 }
 
-proof fn Effect.firsts_of_tier(self, seed: Int, tier: [Size], now: Int, budget: Size) {
+proof fn Effect.reserved_come_by_layer(self, seed: Int, tier: [Size], now: Int, budget: Size) {
   require @is_tier(tier)
 
-  spec firsts = @firsts(seed, tier, now, budget)
-  claim is_by_layer(firsts) and every birth in firsts { tier.has(birth.layer) }
+  spec by_layer = @reserved_by_layer(seed, tier, now, budget)
+  claim is_by_layer(by_layer) and every birth in by_layer { tier.has(birth.layer) }
 
   if tier.last() is some(last) {
     earlier = tier[..tier.size - 1]
-    @firsts_of_tier(seed, earlier, now, budget)
-    @firsts_of_one(seed, last, now, budget)
+    @reserved_come_by_layer(seed, earlier, now, budget)
+    @reserved_for_is_in_order(seed, last, now, budget)
   }
 }
 
-proof fn Effect.layer_of_firsts(self, seed: Int, tier: [Size], now: Int, budget: Size, layer: Int) {
+proof fn Effect.layer_of_reserved(
+  self,
+  seed: Int,
+  tier: [Size],
+  now: Int,
+  budget: Size,
+  layer: Int,
+) {
   require @is_tier(tier)
 
-  spec firsts = @firsts(seed, tier, now, budget)
+  spec by_layer = @reserved_by_layer(seed, tier, now, budget)
   claim identical(
-    of_layer(firsts, layer),
-    if any index in tier { index == layer } { @firsts_of(seed, layer, now, budget) } else { [] },
+    of_layer(by_layer, layer),
+    if any index in tier { index == layer } { @reserved_for(seed, layer, now, budget) } else { [] },
   )
 
   if tier.last() is some(last) {
     earlier = tier[..tier.size - 1]
-    @layer_of_firsts(seed, earlier, now, budget, layer)
-    @firsts_of_one(seed, last, now, budget)
-    own = @firsts_of(seed, last, now, budget)
+    @layer_of_reserved(seed, earlier, now, budget, layer)
+    @reserved_for_is_in_order(seed, last, now, budget)
+    own = @reserved_for(seed, last, now, budget)
     prove identical(of_layer(own, layer), if layer == last { own } else { [] })
   }
 }
 
-proof fn Effect.firsts_are_covered(self, seed: Int, tier: [Size], now: Int, budget: Size) {
+proof fn Effect.sorting_merges_reserved(self, seed: Int, tier: [Size], now: Int, budget: Size) {
   require @is_tier(tier)
 
-  spec firsts = @firsts(seed, tier, now, budget)
+  spec by_layer = @reserved_by_layer(seed, tier, now, budget)
   spec living = @living_in(seed, tier, now)
-  spec covered = @allotment(budget).covered(living)
-  claim identical(ordering.ordered(firsts, by_id), covered)
+  spec reserved = @allotment(budget).reserved(living)
+  claim identical(ordering.ordered(by_layer, by_id), reserved)
 
-  @firsts_of_tier(seed, tier, now, budget)
-  ties_go_by_layer(firsts)
+  @reserved_come_by_layer(seed, tier, now, budget)
+  ties_go_by_layer(by_layer)
   @histories_of_tier(seed, tier, now)
-  @allotment(budget).covered_keeps_order(living)
+  @allotment(budget).reserved_keeps_order(living)
   prove every layer: Int {
-    identical(of_layer(ordering.ordered(firsts, by_id), layer), of_layer(covered, layer))
+    identical(of_layer(ordering.ordered(by_layer, by_id), layer), of_layer(reserved, layer))
   } by {
-    ordering.ordering_filtered(firsts, by_id, birth => birth.layer == layer)
-    @layer_of_firsts(seed, tier, now, budget, layer)
+    ordering.ordering_filtered(by_layer, by_id, birth => birth.layer == layer)
+    @layer_of_reserved(seed, tier, now, budget, layer)
     @layer_of_tier(seed, tier, now, layer)
-    @allotment(budget).covered_of_layer(living, layer)
-    if any index in tier { index == layer } { @firsts_of_one(seed, layer, now, budget) }
+    @allotment(budget).reserved_of_layer(living, layer)
+    if any index in tier { index == layer } { @reserved_for_is_in_order(seed, layer, now, budget) }
   }
 
-  merges_agree(ordering.ordered(firsts, by_id), covered)
+  merges_agree(ordering.ordered(by_layer, by_id), reserved)
 }
 
 // A layer's particles are all in its own tier.
@@ -227,26 +234,26 @@ proof fn Effect.is_in_one_tier(self, layer: Size, at: Size) {
   }
 }
 
-proof fn Allotment.covered_join(self, early: [Birth], late: [Birth]) {
+proof fn Allotment.reserved_join(self, early: [Birth], late: [Birth]) {
   require every birth in late { of_layer(early, birth.layer).size == 0 }
   decreases late.size
-  claim identical(@covered(early + late), @covered(early) + @covered(late))
+  claim identical(@reserved(early + late), @reserved(early) + @reserved(late))
 
   if late.last() is some(last) {
     rest = late[..late.size - 1]
-    @covered_join(early, rest)
+    @reserved_join(early, rest)
   }
 }
 
-proof fn Effect.covered_in_tiers(self, seed: Int, now: Int, budget: Size, at: Size) {
+proof fn Effect.reserved_in_tiers(self, seed: Int, now: Int, budget: Size, at: Size) {
   require at < @tiers.size
 
   spec allotment = @allotment(budget)
   spec early = @living(seed, @tiers[..at], now)
   spec late = @living_in(seed, @tiers[at], now)
   claim identical(
-    allotment.covered(@living(seed, @tiers[..at + 1], now)),
-    allotment.covered(early) + allotment.covered(late),
+    allotment.reserved(@living(seed, @tiers[..at + 1], now)),
+    allotment.reserved(early) + allotment.reserved(late),
   )
 
   @histories_of_tier(seed, @tiers[at], now)
@@ -256,5 +263,5 @@ proof fn Effect.covered_in_tiers(self, seed: Int, now: Int, budget: Size, at: Si
     @layer_of_living(seed, now, birth.layer, at)
   }
 
-  allotment.covered_join(early, late)
+  allotment.reserved_join(early, late)
 }

@@ -2,37 +2,37 @@
 // it.
 part of bursts
 
-proof fn Allotment.covered_of_layer(self, births: [Birth], layer: Int) {
+proof fn Allotment.reserved_of_layer(self, births: [Birth], layer: Int) {
   claim identical(
-    of_layer(@covered(births), layer),
+    of_layer(@reserved(births), layer),
     of_layer(births, layer)[..min(@places(layer), of_layer(births, layer).size)],
   )
 
-  if births.size > 0 { @covered_of_layer(births[..births.size - 1], layer) }
+  if births.size > 0 { @reserved_of_layer(births[..births.size - 1], layer) }
 }
 
-proof fn Allotment.covered_starts_alike(self, births: [Birth], count: Int) {
+proof fn Allotment.reserved_starts_alike(self, births: [Birth], count: Int) {
   require 0 <= count <= births.size
-  claim @covered(births[..count]).is_prefix_of(@covered(births))
-  claim @covered(births).size - @covered(births[..count]).size <= births.size - count
+  claim @reserved(births[..count]).is_prefix_of(@reserved(births))
+  claim @reserved(births).size - @reserved(births[..count]).size <= births.size - count
 
-  if count < births.size { @covered_starts_alike(births[..births.size - 1], count) }
+  if count < births.size { @reserved_starts_alike(births[..births.size - 1], count) }
 }
 
-proof fn Allotment.covers_nothing(self, births: [Birth]) {
+proof fn Allotment.reserves_nothing(self, births: [Birth]) {
   require every birth in births { @places(birth.layer) == 0 }
-  claim @covered(births).size == 0
+  claim @reserved(births).size == 0
 
-  if births.size > 0 { @covers_nothing(births[..births.size - 1]) }
+  if births.size > 0 { @reserves_nothing(births[..births.size - 1]) }
 }
 
-// One more place for a layer covers one more particle, if the layer has one for it.
-proof fn Allotment.covers_one_more(self, next: Allotment, lucky: Int, births: [Birth]) {
+// One more place for a layer reserves one more particle, if the layer has one for it.
+proof fn Allotment.reserves_one_more(self, next: Allotment, lucky: Int, births: [Birth]) {
   require every layer: Int { next.places(layer) == @places(layer) + Int(layer == lucky) }
-  claim next.covered(births).size
-    == @covered(births).size + Int(of_layer(births, lucky).size > @places(lucky))
+  claim next.reserved(births).size
+    == @reserved(births).size + Int(of_layer(births, lucky).size > @places(lucky))
 
-  if births.size > 0 { @covers_one_more(next, lucky, births[..births.size - 1]) }
+  if births.size > 0 { @reserves_one_more(next, lucky, births[..births.size - 1]) }
 }
 
 // A larger budget has as many places for each layer, and as many to spare.
@@ -46,16 +46,16 @@ proof fn Allotment.grows(self, larger: Allotment, births: [Birth]) {
     previous = Allotment { rota: @rota, budget: larger.budget - 1 }
     @grows(previous, births)
     if @rota is some(rota) {
-      previous.covers_one_more(larger, rota.next(previous.budget), births)
+      previous.reserves_one_more(larger, rota.next(previous.budget), births)
     }
   }
 }
 
 proof fn Allotment.fits(self, births: [Birth]) {
-  claim @covered(births).size <= @budget
+  claim @reserved(births).size <= @budget
 
   empty = Allotment { rota: @rota, budget: 0 }
-  empty.covers_nothing(births)
+  empty.reserves_nothing(births)
   empty.grows(self, births)
 }
 
@@ -67,7 +67,7 @@ proof fn Allotment.thinned_only_grows(
   more: Int,
 ) {
   require spare <= more, every layer: Int { larger.places(layer) >= @places(layer) }
-  claim @covered(births).size <= larger.covered(births).size
+  claim @reserved(births).size <= larger.reserved(births).size
   claim ordering.is_subsequence(@thinned(births, spare), larger.thinned(births, more))
 
   if births.size > 0 {
@@ -76,7 +76,7 @@ proof fn Allotment.thinned_only_grows(
 }
 
 proof fn Allotment.thinned_with_room(self, births: [Birth], spare: Int) {
-  require births.size - @covered(births).size <= spare
+  require births.size - @reserved(births).size <= spare
   claim identical(@thinned(births, spare), births)
 
   if births.size > 0 { @thinned_with_room(births[..births.size - 1], spare) }
@@ -90,17 +90,17 @@ proof fn Allotment.thinned_of_layer(self, births: [Birth], spare: Int, layer: In
   if births.size > 0 {
     earlier = births[..births.size - 1]
     @thinned_of_layer(earlier, spare, layer)
-    if earlier.size - @covered(earlier).size < spare { @thinned_with_room(earlier, spare) }
+    if earlier.size - @reserved(earlier).size < spare { @thinned_with_room(earlier, spare) }
   }
 }
 
-// Once the spare places are used up, only the covered particles are kept.
+// Once the spare places are used up, only the reserved particles are kept.
 proof fn Allotment.thinned_when_full(self, births: [Birth], count: Int) {
   require 0 <= count <= births.size
 
-  spec met = @covered(births[..count]).size
-  claim met <= @covered(births).size
-    and identical(@thinned(births, count - met), births[..count] + @covered(births)[met..])
+  spec met = @reserved(births[..count]).size
+  claim met <= @reserved(births).size
+    and identical(@thinned(births, count - met), births[..count] + @reserved(births)[met..])
 
   if count == births.size {
     @thinned_with_room(births, count - met)
@@ -110,41 +110,53 @@ proof fn Allotment.thinned_when_full(self, births: [Birth], count: Int) {
   }
 }
 
-// Says that a frame has taken `count` of the living, and has room for the covered ones after them.
-spec fn Allotment.is_partway(self, births: [Birth], count: Int, owed: [Birth]) -> Bool {
+// Says that a frame has taken `count` of the living, and has room for the reserved ones after them.
+spec fn Allotment.is_partway(self, births: [Birth], count: Int, reserved_ahead: [Birth]) -> Bool {
   0 <= count <= births.size
-    and count + owed.size <= @budget
-    and identical(@covered(births), @covered(births[..count]) + owed)
+    and count + reserved_ahead.size <= @budget
+    and identical(@reserved(births), @reserved(births[..count]) + reserved_ahead)
 }
 
-proof fn Allotment.one_further(self, births: [Birth], count: Int, owed: [Birth]) {
-  require @is_partway(births, count, owed), count < births.size, count + owed.size < @budget
+proof fn Allotment.one_further(self, births: [Birth], count: Int, reserved_ahead: [Birth]) {
+  require @is_partway(births, count, reserved_ahead),
+    count < births.size,
+    count + reserved_ahead.size < @budget
 
-  spec is_owed = owed.size > 0 and owed[0].layer == births[count].layer
-  claim @is_partway(births, count + 1, if is_owed { owed[1..] } else { owed })
+  spec is_reserved = reserved_ahead.size > 0 and reserved_ahead[0].layer == births[count].layer
+  claim @is_partway(
+    births,
+    count + 1,
+    if is_reserved { reserved_ahead[1..] } else { reserved_ahead },
+  )
 
   layer = births[count].layer
-  @covered_starts_alike(births, count + 1)
+  @reserved_starts_alike(births, count + 1)
 
-  // If this one isn't covered, its layer's places are all taken, so none of that layer is owed.
-  if not @covers(births[..count], births[count]) {
-    @covered_of_layer(births, layer)
-    @covered_of_layer(births[..count], layer)
+  // If this one isn't reserved, its layer's places are all taken, so none of the later ones is.
+  if not @reserves(births[..count], births[count]) {
+    @reserved_of_layer(births, layer)
+    @reserved_of_layer(births[..count], layer)
   }
 }
 
-proof fn Allotment.covered_are_listed(self, births: [Birth]) {
-  claim every birth in @covered(births) { births.count_of(birth) > 0 }
+proof fn Allotment.reserved_are_listed(self, births: [Birth]) {
+  claim every birth in @reserved(births) { births.count_of(birth) > 0 }
 
-  if births.size > 0 { @covered_are_listed(births[..births.size - 1]) }
+  if births.size > 0 { @reserved_are_listed(births[..births.size - 1]) }
 }
 
-proof fn Allotment.thinned_when_stopped(self, births: [Birth], count: Int, owed: [Birth]) {
-  require @is_partway(births, count, owed), count == births.size or count + owed.size == @budget
-  claim identical(@thinned(births, @spare(births)), births[..count] + owed)
-  claim count + owed.size == min(births.size, @budget)
+proof fn Allotment.thinned_when_stopped(
+  self,
+  births: [Birth],
+  count: Int,
+  reserved_ahead: [Birth],
+) {
+  require @is_partway(births, count, reserved_ahead),
+    count == births.size or count + reserved_ahead.size == @budget
+  claim identical(@thinned(births, @spare(births)), births[..count] + reserved_ahead)
+  claim count + reserved_ahead.size == min(births.size, @budget)
 
-  @covered_starts_alike(births, count)
+  @reserved_starts_alike(births, count)
   if count == births.size {
     @thinned_with_room(births, @spare(births))
   } else {
@@ -185,7 +197,7 @@ proof fn Effect.shown_without_shares(self, seed: Int, now: Int, budget: Size) {
   claim identical(@shown(seed, now, budget), @living(seed, @tiers, now).first_items(budget))
 
   (living, allotment) = (@living(seed, @tiers, now), @allotment(budget))
-  allotment.covers_nothing(living)
+  allotment.reserves_nothing(living)
   if budget < living.size {
     allotment.thinned_when_full(living, budget)
   } else {
