@@ -54,7 +54,7 @@ pub TooManyToCount is Shown {
 // Checks the emitters, and fails with the first mistake that it finds.
 pub fn Effect.new(take emitters: List<Emitter<Look>>) -> Effect<Look> fails Invalid {
   var layers = List<Layer<Look>>()
-  add_layers(edit layers, emitters, parent: none, role: :top, longest: endless, path: "emitters")
+  add_layers(edit layers, emitters, parent: none, role: :top, longest: endless, field: "emitters")
   Effect { layers, tiers: tiers_of(layers), rota: rota_of(layers) }
 }
 

@@ -38,7 +38,7 @@ fn Emitter.nozzle(self, birth: Birth) -> Body {
 }
 
 fn Emitter.launch(self, id: u64, nozzle: Body) -> Body {
-  offset = @shape.place(id)
+  offset = @shape.pick_point(id)
   direction = unit_vector(pick(@direction, id, :direction))
   heading = match @aim {
     :fixed => direction
@@ -53,7 +53,7 @@ fn Emitter.launch(self, id: u64, nozzle: Body) -> Body {
 }
 
 // Picks a point on the shape, with every part of it equally likely.
-fn Shape.place(self, id: u64) -> Vec2<F64> {
+fn Shape.pick_point(self, id: u64) -> Vec2<F64> {
   u = dice.fraction(dice.roll(id, :shape_u))
   v = dice.fraction(dice.roll(id, :shape_v))
   match self {

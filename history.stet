@@ -38,7 +38,7 @@ spec fn Effect.offspring(self, parent: Size, child: Size, parents: [Birth]) -> [
   parents.flat_map(birth => @emitted(child, @layers[parent].fired_by(@layers[child].role, birth)))
 }
 
-// A particle carries its trails from its birth until its death, and fires its other children when
+// A particle carries its trails from its birth until its death, and fires its death children when
 // and where it dies.
 spec fn Layer.fired_by(self, role: Role, birth: Birth) -> Firing {
   if role is :trail {
@@ -52,7 +52,7 @@ spec fn Layer.fired_by(self, role: Role, birth: Birth) -> Firing {
   }
 
   Firing {
-    key: dice.roll(birth.id, :children),
+    key: dice.roll(birth.id, :death_children),
     parent: birth.id,
     time: capped(birth.time + birth.life),
     lasts: endless,

@@ -38,33 +38,40 @@ spec fn parents_come_first<Look: Owned>(layers: [Layer<Look>]) -> Bool {
 }
 
 // Checks some emitters and all their descendants, and adds a layer for each. None of the emitters
-// can go on for more than `longest` after it fires.
+// can go on for more than `longest` after it fires. `field` names their list, for a refusal.
 fn add_layers<Look: Owned>(
   edit layers: List<Layer<Look>>,
   take emitters: List<Emitter<Look>>,
   parent: Size?,
   role: Role,
   longest: Length,
-  path: Str,
+  field: Str,
 ) fails Invalid {
   proved require parents_come_first(layers), if parent is some(index) { index < layers.size }
   claim parents_come_first(layers) and layers.size >= old layers.size
   claim terminates
 
-  for place, each in take emitters {
+  for list_index, each in take emitters {
     var emitter = each
-    emitter_path = "{path}[{place}]"
-    check_emitter(emitter, emitter_path)
-    check_share(emitter.budget_share, layers, emitter_path)
-    children = replace(edit emitter.on_death, [])
+    emitter_field = "{field}[{list_index}]"
+    check_emitter(emitter, emitter_field)
+    check_share(emitter.budget_share, layers, emitter_field)
+    death_children = replace(edit emitter.on_death, [])
     trails = replace(edit emitter.trails, [])
-    sources = emitter.sources(place, longest)
+    sources = emitter.sources(list_index, longest)
     (index, life) = (layers.size, emitter.life.high.micros())
     layers.push(Layer { emitter, parent, role, sources, active: active_span(sources) })
 
     // allow(deep-input): This goes only as deep as the caller has nested its emitters.
-    add_layers(edit layers, children, index, :death_child, endless, "{emitter_path}.on_death")
-    add_layers(edit layers, trails, index, :trail, life, "{emitter_path}.trails")
+    add_layers(
+      edit layers,
+      death_children,
+      index,
+      :death_child,
+      endless,
+      "{emitter_field}.on_death",
+    )
+    add_layers(edit layers, trails, index, :trail, life, "{emitter_field}.trails")
   }
 }
 
@@ -108,11 +115,11 @@ fn tiers_of<Look: Owned>(layers: [Layer<Look>]) -> List<List<Size>> {
   by_priority.entry_list().sorted_by(entry => entry.key).reversed().map(entry => copy entry.value)
 }
 
-// `place` is the emitter's index in its list. Keys depend on nothing else, so that editing one
-// emitter, or adding a rate or a burst, doesn't reshuffle the other particles.
-fn Emitter.sources(self, place: Size, longest: Length) -> List<Source> {
-  rates_key = dice.branch(u64(place), 0)
-  bursts_key = dice.branch(u64(place), 1)
+// Of the emitter, keys depend only on its index in its list, so that editing one emitter, or adding
+// a rate or a burst, doesn't reshuffle the other particles.
+fn Emitter.sources(self, list_index: Size, longest: Length) -> List<Source> {
+  rates_key = dice.branch(u64(list_index), 0)
+  bursts_key = dice.branch(u64(list_index), 1)
   var sources = List<Source>()
   for index, rate in @rates {
     schedule = rate.schedule().cut_at(longest)

@@ -328,6 +328,6 @@ fn Layer.fire(self, role: Role, birth: Birth) -> Firing {
     Firing { key: dice.roll(id, :trails), parent: id, time, lasts, mount: :riding(flight) }
   } else {
     mount = Mount.fixed(flight.at(life))
-    Firing { key: dice.roll(id, :children), parent: id, time: time + life, lasts, mount }
+    Firing { key: dice.roll(id, :death_children), parent: id, time: time + life, lasts, mount }
   }
 }

@@ -16,7 +16,7 @@ pub type Choice =
   | scale
   | rotation
   | spin
-  | children
+  | death_children
   | trails
 
 // Returns the key's numbered child. No two children of one key are equal.

@@ -82,13 +82,13 @@ test "a share of the parent's velocity has to be from 0 to 1" {
     == "inherit_velocity isn't from 0 to 1"
 }
 
-test "a mistake in a grandchild is named by its path" {
+test "a mistake in a grandchild is named by its field" {
   child = Emitter { ..plain(), on_death: [plain(), Emitter { ..plain(), looks: [] }] }
   expect complaint(Emitter { ..plain(), on_death: [child] })
     == "on_death[0].on_death[1].looks is empty"
 }
 
-test "a mistake in a trail is named by its path" {
+test "a mistake in a trail is named by its field" {
   child = Emitter { ..plain(), trails: [plain(), Emitter { ..plain(), drag: exactly(-1.0) }] }
   expect complaint(Emitter { ..plain(), on_death: [child] })
     == "on_death[0].trails[1].drag is negative"
