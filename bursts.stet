@@ -5,8 +5,9 @@
 
 pub module
 
-part emitter, curve, path, checking, layer, search, gaps, broods, collectors, frame, shares
-part flight, history, laws
+part emitter, curve, path, checking, layer, birth, flight
+part search, lineage, gaps, broods, collectors, frame, shares
+part history, laws
 part proofs/lineage, proofs/gaps, proofs/search, proofs/broods, proofs/thinning
 part proofs/shares, proofs/reserved, proofs/laws
 

@@ -38,6 +38,29 @@ Listing is Collector {
   }
 }
 
+// Returns the births in a span, by time and then by id.
+fn Effect.sorted_births(self, seed: Int, from: Duration, to: Duration) -> List<Birth> {
+  claim identical(result, @listed(seed, from.micros(), to.micros()))
+
+  var listing = Listing {}
+  @search_all(seed, Span.new(from.micros(), to.micros()), edit listing)
+
+  var births = take listing.births
+  spec found = births
+  births.sort_by(birth => (birth.time, birth.id))
+  proof {
+    nothing_is_born_before_zero(@all_births(seed), from.micros(), to.micros())
+    ordering.stable_sort_is_ordered(
+      births,
+      found,
+      (a, b) => (a.time, a.id) < (b.time, b.id),
+      time_then_id,
+    )
+  }
+
+  births
+}
+
 type Count = Int where it >= 0
 
 // Counts the births without making them. The total is none once it's too large for an Int.
@@ -104,3 +127,40 @@ Thinning is Collector {
 
 // Shifts an id into Int's range, keeping the order.
 fn rank_of(id: u64) -> Int { Int(i128(id) - (1 << 63)) }
+
+// Of some layers' living particles, finds the `count` that have the lowest ids.
+fn Effect.find_lowest_living(
+  self,
+  seed: Int,
+  tier: [Size],
+  now: Int,
+  count: Size,
+) -> List<Entry<Birth>> {
+  claim identical(result.map(entry => entry.item), @living_in(seed, tier, now).first_items(count))
+
+  var thinning = Thinning { now, shortlist: Shortlist.new(count) }
+  for at, index in tier {
+    invariant identical(
+      alive_at(thinning.offered, now),
+      alive_at(@histories(seed, tier[..at]), now),
+    )
+
+    span = births_alive_at(now, @layers[index].emitter.life)
+    @search(seed, index, span, edit thinning)
+    proof @living_are_in_span(seed, index, now, span)
+  }
+
+  proof lowest_living_are_by_id(thinning.offered, now, count)
+  thinning.shortlist.finish()
+}
+
+// Returns the span in which a particle must have been born, to be alive now.
+fn births_alive_at(now: Int, life: Range<Duration>) -> Span {
+  claim every birth: Birth {
+    if birth.life <= life.high.micros() and birth.is_alive_at(now) {
+      result.from <= birth.time < result.to
+    }
+  }
+
+  Span.new(now + 1 - life.high.micros(), now + 1)
+}

@@ -28,6 +28,21 @@ fn Role.lasts(self, life: Length) -> Length {
   if self is :trail { life } else { endless }
 }
 
+// Returns how one of this layer's particles sets off a child that has this role.
+fn Layer.fire(self, role: Role, birth: Birth) -> Firing {
+  claim identical(result, @fired_by(role, birth))
+
+  Birth { id, time, life, .. } = birth
+  flight = @emitter.flight(birth)
+  lasts = role.lasts(life)
+  if role is :trail {
+    Firing { key: dice.roll(id, :trails), parent: id, time, lasts, mount: :riding(flight) }
+  } else {
+    mount = Mount.fixed(flight.at(life))
+    Firing { key: dice.roll(id, :death_children), parent: id, time: time + life, lasts, mount }
+  }
+}
+
 // One of an emitter's rates or bursts. Its key sets its particles' ids apart from the others'.
 type Source { key: u64, schedule: Schedule }
 
