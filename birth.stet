@@ -23,6 +23,11 @@ type Run { origin: Origin, serials: Serials }
 
 fn Run.id(self, serial: i128) -> u64 { dice.branch(@origin.key, u64.wrap(serial)) }
 
+// Returns the first serial number that's born at or after a time, whether or not it's in this run.
+fn Run.first_born_from(self, time: Length) -> Serial {
+  @serials.schedule.born_before(time - @origin.firing.time)
+}
+
 fn Run.birth(self, serial: i128) -> Birth {
   claim identical(result, @origin.nth(@serials.schedule, serial))
 

@@ -10,6 +10,26 @@ type Stretch { until: Length, brood: Count }
 // This is the answer where a brood depends on the lives, or is too large for an Int.
 fn Stretch.empty(from: Length) -> Stretch { Stretch { until: from, brood: 0 } }
 
+// Finds a run's parents, from `serial` on, whose broods are sure to equal that of one born at
+// `from`. Returns the serial number after them, and that brood.
+fn Effect.equal_broods(
+  self,
+  lineage: [Generation],
+  run: Run,
+  serial: Serial,
+  from: Length,
+) -> (Serial, Count) {
+  proved require @can_look_ahead(lineage, run, serial, from)
+  claim serial <= result.0 <= run.serials.end
+  claim @descendants(lineage, run.births_between(serial, result.0)).size
+    == (result.0 - serial) * result.1
+
+  Stretch { until, brood } = @stretch_of_births(lineage, from)
+  next = run.first_born_from(until).clamp(serial, run.serials.end)
+  proof @run_of_equal_broods(lineage, run, serial, next, brood)
+  (next, brood)
+}
+
 // Returns the stretch of the first generation's births that starts at `from`.
 fn Effect.stretch_of_births(self, lineage: [Generation], from: Length) -> Stretch {
   proved require @is_lineage(lineage)

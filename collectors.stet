@@ -10,11 +10,22 @@ trait Collector {
   add(edit self, run: Run)
     claim @has_added(old self, run.births())
 
-  // If this is true, the search may say how many births some parents lead to, and not make them.
-  only_counts(self) -> Bool { false }
+  // Adds all that some of a run's parents lead to, from `serial` on, and returns the first parent
+  // that's left for the search to follow. A collector that needs each birth leaves them all.
+  add_broods<Look: Owned>(
+    edit self,
+    effect: Effect<Look>,
+    lineage: [Generation],
+    run: Run,
+    serial: Serial,
+    from: Length,
+  ) -> Serial {
+    proved require effect.can_look_ahead(lineage, run, serial, from)
+    claim serial <= result <= run.serials.end
+    claim @has_added(old self, effect.descendants(lineage, run.births_between(serial, result)))
 
-  add_broods(edit self, _parents: Serial, _brood: Count) {
-    panic("this collector needs each birth")
+    proof effect.no_births_no_descendants(lineage, run.births_between(serial, serial))
+    serial
   }
 
   // The search stops once this is true.
@@ -78,11 +89,17 @@ Counting is Collector {
     @total = Count.of(i128(total) + run.serials.end - run.serials.first)
   }
 
-  fn only_counts(self) -> Bool { true }
-
-  fn add_broods(edit self, parents: Serial, brood: Count) {
-    total = @total else return
-    @total = with_broods(total, parents, brood)
+  fn add_broods<Look: Owned>(
+    edit self,
+    effect: Effect<Look>,
+    lineage: [Generation],
+    run: Run,
+    serial: Serial,
+    from: Length,
+  ) -> Serial {
+    (next, brood) = effect.equal_broods(lineage, run, serial, from)
+    if @total is some(total) { @total = with_broods(total, next - serial, brood) }
+    next
   }
 
   fn has_enough(self) -> Bool { @total is none }

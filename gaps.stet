@@ -3,6 +3,19 @@
 // particles. A birth or a firing is useful if it could lead to a birth that the search wants.
 part of bursts
 
+// Returns the first of a run's parents that could be useful, from `serial` on. None of those is
+// born before `from`.
+fn Effect.skip_gap(self, lineage: [Generation], run: Run, serial: Serial, from: Length) -> Serial {
+  proved require @can_look_ahead(lineage, run, serial, from)
+  claim serial <= result <= run.serials.end
+  claim @descendants(lineage, run.births_between(serial, result)).size == 0
+
+  useful = @next_useful_birth(lineage, from)
+  next = run.first_born_from(useful).clamp(serial, run.serials.end)
+  proof @useless_births_have_no_descendants(lineage, run.births_between(serial, next))
+  next
+}
+
 // Returns a time before which no birth of the first generation is useful, counting from `from`.
 fn Effect.next_useful_birth(self, lineage: [Generation], from: Length) -> Length {
   proved require @is_lineage(lineage)

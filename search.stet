@@ -64,6 +64,11 @@ fn Effect.descend(
 
     key = dice.branch(firing.key, source.key)
     run = Run { origin: Origin { layer: index, life: layer.emitter.life, firing, key }, serials }
+    if lineage.size == 1 {
+      collector.add(run)
+      has_found = true
+      continue
+    }
 
     // allow(deep-input): This goes only as deep as the caller has nested its emitters.
     if @follow(lineage, run, edit collector) { has_found = true }
@@ -72,64 +77,92 @@ fn Effect.descend(
   has_found
 }
 
-// Where the parents' lives vary, many can miss with no gap to jump. So after looking ahead in vain,
-// the search tries this many before it looks again.
-const pause_in_looking = 16
-
-// Does the same for one run of the first generation. It looks for a gap only after a parent has led
-// to nothing, so that a busy effect isn't slowed. A count also jumps over parents that have equal
-// broods.
+// Does the same for one run of the first generation, whose particles are the parents of the second.
 fn Effect.follow(self, lineage: [Generation], run: Run, edit collector: any Collector) -> Bool {
-  proved require @is_lineage(lineage), @is_wanted(lineage[0], run)
+  proved require @is_lineage(lineage), lineage.size > 1, @is_wanted(lineage[0], run)
   claim collector.has_added(old collector, @descendants(lineage, run.births()))
   decreases (lineage.size, 0)
 
-  Serials { schedule, first, end } = run.serials
-  if lineage.size == 1 {
-    collector.add(run)
-    return first < end
-  }
-
+  Serials { first, end, .. } = run.serials
   layer = @layers[lineage[0].layer]
   role = @layers[lineage[1].layer].role
-  var serial = first, next_look = first, has_found = false
+  var serial = first, pace = Pace {}, has_found = false
   while serial < end and not collector.has_enough() {
+    invariant first <= serial <= end
     invariant collector.has_added(old collector, @followed(lineage, run, serial))
 
-    birth = run.birth(serial)
+    parent = run.birth(serial)
+    is_hit = not role.is_over_before(lineage[1].span, parent)
+      and @descend(lineage[1..], layer.fire(role, parent), edit collector)
 
-    // It takes much less to see that a trail is over than to work out its parent's flight.
-    is_over = role is :trail and birth.time + birth.life <= lineage[1].span.from
-    is_hit = not is_over and @descend(lineage[1..], layer.fire(role, birth), edit collector)
     proof {
-      if is_over {
-        @ended_trail_has_no_descendants(lineage[1..], layer.fired_by(role, birth))
+      if role.is_over_before(lineage[1].span, parent) {
+        @ended_trail_has_no_descendants(lineage[1..], layer.fired_by(role, parent))
       }
 
       @followed_one_more(lineage, run, serial)
-      serials_are_in_order(schedule, serial)
+      serials_are_in_order(run.serials.schedule, serial)
     }
 
-    serial += 1
     if is_hit { has_found = true }
-    if serial < next_look or serial == end { continue }
-
-    var next = serial
-    if not is_hit {
-      useful = @next_useful_birth(lineage, birth.time)
-      next = schedule.born_before(useful - run.origin.firing.time).clamp(serial, end)
-      proof @followed_over_gap(lineage, run, serial, next)
-    } else if collector.only_counts() {
-      Stretch { until, brood } = @stretch_of_births(lineage, birth.time)
-      next = schedule.born_before(until - run.origin.firing.time).clamp(serial, end)
-      proof @followed_over_stretch(lineage, run, serial, next, brood)
-      collector.add_broods(next - serial, brood)
+    serial += 1
+    if pace.tick() and serial < end {
+      next = @look_ahead(lineage, run, serial, parent.time, is_hit, edit collector)
+      proof @followed_further(lineage, run, serial, next)
+      if next == serial { pace.pause() }
+      serial = next
     }
-
-    if next == serial { next_look = serial + pause_in_looking }
-    serial = next
   }
 
   proof @followed_further(lineage, run, serial, end)
   has_found
 }
+
+// Says that a child is a trail that's over before a span starts. It takes much less to see that
+// than to work out its parent's flight.
+fn Role.is_over_before(self, span: Span, parent: Birth) -> Bool {
+  self is :trail and parent.time + parent.life <= span.from
+}
+
+// Deals with as many of a run's parents as it can without following them, from `serial` on, and
+// returns the first that's left. The one before them was born at `from`, and `is_hit` says whether
+// it led to any births.
+fn Effect.look_ahead(
+  self,
+  lineage: [Generation],
+  run: Run,
+  serial: Serial,
+  from: Length,
+  is_hit: Bool,
+  edit collector: any Collector,
+) -> Serial {
+  proved require @can_look_ahead(lineage, run, serial, from)
+  claim serial <= result <= run.serials.end
+  claim collector.has_added(
+    old collector,
+    @descendants(lineage, run.births_between(serial, result)),
+  )
+
+  // Looking for a gap only after a miss keeps a busy effect from being slowed.
+  if is_hit {
+    collector.add_broods(self, lineage, run, serial, from)
+  } else {
+    @skip_gap(lineage, run, serial, from)
+  }
+}
+
+// Where the parents' lives vary, many can miss with no gap to jump. So after looking ahead in vain,
+// the search tries this many before it looks again.
+const pause_in_looking = 16
+
+// Counts down the parents that are to be followed before the next look ahead.
+type Pace { waiting: Int = 0 }
+
+// Notes that a parent has been followed, and returns whether it's time to look.
+fn Pace.tick(edit self) -> Bool {
+  if @waiting <= 1 { return true }
+  @waiting -= 1
+  false
+}
+
+fn Pace.pause(edit self) { @waiting = pause_in_looking }

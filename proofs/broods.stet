@@ -188,7 +188,7 @@ proof fn Effect.late_births_add_nothing(
   }
 }
 
-proof fn Effect.followed_over_stretch(
+proof fn Effect.run_of_equal_broods(
   self,
   lineage: [Generation],
   run: Run,
@@ -202,10 +202,9 @@ proof fn Effect.followed_over_stretch(
     @brood_of(lineage, [run.origin.nth(run.serials.schedule, serial)]) == brood
   }
 
-  claim @followed(lineage, run, to).size == @followed(lineage, run, from).size + (to - from) * brood
+  claim @descendants(lineage, run.births_between(from, to)).size == (to - from) * brood
 
-  births = run.origin.births(run.serials.schedule, from, to)
-  @followed_further(lineage, run, from, to)
+  births = run.births_between(from, to)
   @equal_broods_multiply(lineage, births, brood)
   prove identical(lineage[0].wanted(births), births)
 }

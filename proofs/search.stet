@@ -1,8 +1,10 @@
 // Why the search gives its collector just the descendants along a lineage, in order.
 part of bursts
 
-spec fn Run.births(self) -> [Birth] {
-  @origin.births(@serials.schedule, @serials.first, @serials.end)
+spec fn Run.births(self) -> [Birth] { @births_between(@serials.first, @serials.end) }
+
+spec fn Run.births_between(self, first: Int, end: Int) -> [Birth] {
+  @origin.births(@serials.schedule, first, end)
 }
 
 // Says that a run is of a generation's layer, and is within its span.
@@ -13,6 +15,22 @@ spec fn Effect.is_wanted(self, generation: Generation, run: Run) -> Bool {
     and every serial in run.serials.first..run.serials.end {
       time = run.origin.firing.time + run.serials.schedule.due(serial)
       generation.span.from <= time < generation.span.to
+    }
+}
+
+// Says that none of a run's parents is born before `from`, starting with the one at `serial`.
+spec fn Effect.can_look_ahead(
+  self,
+  lineage: [Generation],
+  run: Run,
+  serial: Int,
+  from: Int,
+) -> Bool {
+  @is_lineage(lineage)
+    and @is_wanted(lineage[0], run)
+    and run.serials.first <= serial <= run.serials.end
+    and every later in serial..run.serials.end {
+      from <= run.origin.firing.time + run.serials.schedule.due(later)
     }
 }
 
@@ -68,22 +86,20 @@ proof fn Effect.descendants_join(self, lineage: [Generation], early: [Birth], la
 spec fn Effect.followed(self, lineage: [Generation], run: Run, next: Int) -> [Birth] {
   require @is_lineage(lineage)
 
-  @descendants(lineage, run.origin.births(run.serials.schedule, run.serials.first, next))
+  @descendants(lineage, run.births_between(run.serials.first, next))
 }
 
 proof fn Effect.followed_further(self, lineage: [Generation], run: Run, from: Int, to: Int) {
   require @is_lineage(lineage), run.serials.first <= from <= to
   claim identical(
     @followed(lineage, run, to),
-    @followed(lineage, run, from)
-      + @descendants(lineage, run.origin.births(run.serials.schedule, from, to)),
+    @followed(lineage, run, from) + @descendants(lineage, run.births_between(from, to)),
   )
 
-  schedule = run.serials.schedule
   @descendants_join(
     lineage,
-    run.origin.births(schedule, run.serials.first, from),
-    run.origin.births(schedule, from, to),
+    run.births_between(run.serials.first, from),
+    run.births_between(from, to),
   )
 }
 
@@ -103,21 +119,6 @@ proof fn Effect.followed_one_more(self, lineage: [Generation], run: Run, serial:
     @offspring(lineage[0].layer, lineage[1].layer, [birth]),
     @emitted(lineage[1].layer, firing),
   )
-}
-
-// Jumping from one serial number to another loses nothing, if the births between are useless.
-proof fn Effect.followed_over_gap(self, lineage: [Generation], run: Run, from: Int, to: Int) {
-  require @is_lineage(lineage), run.serials.first <= from <= to
-  require run.origin.life == @layers[lineage[0].layer].emitter.life
-  require every serial in from..to {
-    time = run.origin.firing.time + run.serials.schedule.due(serial)
-    lineage[0].span.from <= time < lineage[0].span.to and @is_useless_birth(lineage, time)
-  }
-
-  claim identical(@followed(lineage, run, to), @followed(lineage, run, from))
-
-  @followed_further(lineage, run, from, to)
-  @useless_births_have_no_descendants(lineage, run.origin.births(run.serials.schedule, from, to))
 }
 
 // The descendants of what the first few sources make after a firing.
