@@ -1,4 +1,5 @@
 import bursts { Burst, Effect, Emitter, Rate, TooManyToCount, between, exactly }
+import ./helpers { year }
 
 fn at_rate(rate: Rate) -> Effect<Text> {
   Effect.new([Emitter<Text> { looks: ["spark"], life: exactly(1s), rates: [rate] }])
@@ -62,7 +63,7 @@ test "the frames of a video have all of its births between them" (seed: Int) {
 }
 
 test "a century's births are counted at once, and exactly" {
-  expect at_rate(Rate { count: 7 }).count_births(1, 0s, 36_500 * 24h) == 7 * 36_500 * 86_400
+  expect at_rate(Rate { count: 7 }).count_births(1, 0s, 100 * year) == 7 * 36_500 * 86_400
 }
 
 test "a count that doesn't fit is refused" {

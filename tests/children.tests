@@ -1,5 +1,6 @@
 import bursts { Burst, Effect, Emitter, Rate, between, exactly }
 import vectors { vec2 }
+import ./helpers { is_near, longest_duration, year }
 
 fn sparks() -> Emitter<Text> {
   Emitter { looks: ["spark"], life: exactly(1s), bursts: [Burst { count: 3 }] }
@@ -66,7 +67,7 @@ test "a child has its own gravity and drag, and its directions don't turn with i
   effect = Effect.new([parent])
   (born, later) = (effect.particles_at(1, 2s)[0], effect.particles_at(1, 2500ms)[0])
   expect born.velocity == vec2(4.0, 0.0) and later.velocity == born.velocity
-  expect (later.position - born.position - vec2(2.0, 0.0)).length() < 1e-9
+  expect is_near(later.position - born.position, vec2(2.0, 0.0))
 }
 
 test "forward is along the parent's last velocity, however little of it drag has left" {
@@ -80,7 +81,7 @@ test "forward is along the parent's last velocity, however little of it drag has
 
   drag = exactly(each(0.0, 185.0, 300.0))
   effect = Effect.new([Emitter { ..rocket(child), direction: exactly(120.0), drag }])
-  expect (effect.particles_at(1, 2s)[0].velocity - vec2(-2.0, F64.sqrt(12.0))).length() < 1e-9
+  expect is_near(effect.particles_at(1, 2s)[0].velocity, vec2(-2.0, F64.sqrt(12.0)))
 }
 
 test "a child starts where its own parent was last seen, in every generation" (seed: Int) {
@@ -118,17 +119,17 @@ test "a late moment looks only at the parents that matter" {
   }
 
   effect = Effect.new([Emitter { ..rocket(delayed), bursts: [], rates: [Rate { count: 1000 }] }])
-  expect effect.particles_at(1, 10_000 * 365 * 24h).size == 2000 + 3000
+  expect effect.particles_at(1, 10_000 * year).size == 2000 + 3000
 }
 
 test "three hundred generations each last the longest time" {
-  longest = 1us * (1 << 60)
-  link = Emitter { ..sparks(), life: exactly(longest), bursts: [Burst { count: 1 }] }
+  link = Emitter { ..sparks(), life: exactly(longest_duration), bursts: [Burst { count: 1 }] }
   var chain = link
   for _ in 0..300 { chain = Emitter { ..link, on_death: [chain] } }
   effect = Effect.new([chain])
-  expect effect.particles_at(1, longest).map(particle => particle.born) == [longest]
-  expect effect.count_births(1, -longest, longest) == 1
+  expect effect.particles_at(1, longest_duration).map(particle => particle.born)
+    == [longest_duration]
+  expect effect.count_births(1, -longest_duration, longest_duration) == 1
 }
 
 type Wait = Duration where it >= 0s

@@ -1,6 +1,7 @@
 // Counting mustn't take a step for each parent in the span. These effects have billions of those,
 // so a count that did would run out of time.
 import bursts { Burst, Effect, Emitter, Range, Rate, TooManyToCount, between, exactly }
+import ./helpers { Few, dense_tail, year }
 
 fn splash() -> Emitter<Text> {
   Emitter { looks: ["splash"], life: exactly(300ms), bursts: [Burst { count: 5 }] }
@@ -15,9 +16,6 @@ test "a thousand hours of rain are counted with their splashes" {
   expect effect.count_births(1, 0s, 1001h) == 1000 * 3600 * 5000 * (1 + 5)
 }
 
-const year = 365 * 24h
-
-type Few = Int where 1 <= it <= 3
 type Short = Int where 0 <= it <= 3
 
 table Wait | length: Duration {
@@ -87,10 +85,6 @@ test "a family's count is refused just when it doesn't fit" {
   expect over.count_births(1, 600ms, 1s) fails TooManyToCount {}
 }
 
-fn tail(until: Duration? = none) -> Emitter<Text> {
-  Emitter { looks: ["tail"], life: exactly(500ms), rates: [Rate { count: 100, until }] }
-}
-
 fn rockets(take trail: Emitter<Text>, until: Duration? = none) -> Emitter<Text> {
   Emitter {
     looks: ["rocket"],
@@ -101,14 +95,14 @@ fn rockets(take trail: Emitter<Text>, until: Duration? = none) -> Emitter<Text> 
 }
 
 test "rockets with exact lives are counted with their trails" {
-  effect = Effect.new([rockets(tail())])
+  effect = Effect.new([rockets(dense_tail())])
   expect effect.count_births(1, 1h, 1001h) == 3_636_000_000
   expect effect.count_births(1, 1h, 1h + 1000 * year) == 3_636_000 * 1000 * 365 * 24
 }
 
 test "trails of trails, and their death children, are counted over centuries" {
-  smoke = Emitter { ..tail(), on_death: [splash()] }
-  effect = Effect.new([rockets(Emitter { ..tail(), trails: [smoke] }, until: 300 * year)])
+  smoke = Emitter { ..dense_tail(), on_death: [splash()] }
+  effect = Effect.new([rockets(Emitter { ..dense_tail(), trails: [smoke] }, until: 300 * year)])
   expect effect.count_births(1, 0s, 301 * year)
     == 300 * year.seconds() * 10 * (1 + 100 * (1 + 50 * (1 + 5)))
 }
@@ -119,20 +113,21 @@ test "lives that vary cost nothing if they can't change how long a trail is" {
     (between(990ms + 1us, 1s), none, 100),
   )
 
-  effect = Effect.new([Emitter { ..rockets(tail(until), until: 300 * year), life }])
+  effect = Effect.new([Emitter { ..rockets(dense_tail(until), until: 300 * year), life }])
   expect effect.count_births(1, 0s, 301 * year) == 300 * year.seconds() * 10 * (1 + length)
 }
 
 test "a count notices a life that's one microsecond too short for a trail's last birth" (
   seed: Int,
 ) {
-  effect = Effect.new([Emitter { ..rockets(tail(), until: 10s), life: between(10ms, 10ms + 1us) }])
+  effect =
+    Effect.new([Emitter { ..rockets(dense_tail(), until: 10s), life: between(10ms, 10ms + 1us) }])
   births = effect.births(seed, 0s, 1m)
   expect 200 < births.size < 300 and effect.count_births(seed, 0s, 1m) == births.size
 }
 
 test "one long trail is counted at once, whatever life its parent draws" {
-  smoke = Emitter { ..tail(), on_death: [splash()] }
+  smoke = Emitter { ..dense_tail(), on_death: [splash()] }
   effect = Effect.new([Emitter { ..rockets(smoke, until: 1us), life: between(year, 2 * year) }])
   life = effect.births(1, 0s, 1us).map(birth => birth.life).max() else panic("no rocket")
   expect effect.count_births(1, 0s, 3 * year) == 1 + life.micros().ceil_div(10_000) * (1 + 5)

@@ -4,8 +4,7 @@ import bursts {
 }
 import sim
 import vectors { Vec2, vec2 }
-
-const longest = 1us * (1 << 60)
+import ./helpers { longest_duration }
 
 fn is_finite(particle: Particle<Int>) -> Bool {
   Particle { position, velocity, progress, rotation, size, opacity, .. } = particle
@@ -36,7 +35,7 @@ fn any_curve() -> Curve {
 }
 
 fn any_path() -> List<PathKey> {
-  times = [0s, 1us, 1s, longest]
+  times = [0s, 1us, 1s, longest_duration]
   keys =
     List.filled_by(Sim.below(4), _ => PathKey { time: sim.one_of(times), offset: any_vector() })
   keys.sorted_by(key => key.time)
@@ -49,7 +48,7 @@ fn any_shape() -> Shape {
 
 // Each particle lives for at most a third of all time, so three generations are all born.
 fn any_emitter(generations: Int) -> Emitter<Int> {
-  life = sim.one_of([0s, 1us, 1s, longest / 3])
+  life = sim.one_of([0s, 1us, 1s, longest_duration / 3])
   Emitter {
     looks: [0],
     life: between(sim.one_of([0s, life]), life),
@@ -74,7 +73,7 @@ fn any_emitter(generations: Int) -> Emitter<Int> {
 
 test "any mix of extremes stays finite, through three generations" (seed: Int) {
   effect = Effect.new([any_emitter(generations: 3)])
-  births = effect.births(seed, 0s, longest)
+  births = effect.births(seed, 0s, longest_duration)
   expect births.size == 2 + 4 + 8 and births.all(is_finite)
   for birth in births {
     for age in [1us, birth.life / 2, birth.life - 1us] {
@@ -88,7 +87,7 @@ fn with_any_trails(generations: Int) -> Emitter<Int> {
   emitter = any_emitter(generations: 1)
   if generations == 1 { return emitter }
 
-  life = sim.one_of([1us, 1s, longest / 3])
+  life = sim.one_of([1us, 1s, longest_duration / 3])
   bursts = [Burst { count: 1 }, Burst { count: 1, at: life - 1us }]
   trail = Emitter { ..with_any_trails(generations - 1), bursts }
   Emitter { ..emitter, life: exactly(life), trails: [trail] }
@@ -96,7 +95,7 @@ fn with_any_trails(generations: Int) -> Emitter<Int> {
 
 test "any mix of extremes stays finite, through trails of trails" (seed: Int) {
   effect = Effect.new([with_any_trails(generations: 3)])
-  births = effect.births(seed, 0s, longest)
+  births = effect.births(seed, 0s, longest_duration)
   expect births.size == 2 + 4 + 8 and births.all(is_finite)
   for birth in births {
     for age in [1us, birth.life / 2, birth.life - 1us] {
@@ -110,7 +109,7 @@ test "the largest numbers stay finite as they pile up over the generations" {
   huge = vec2(1e100, 1e100)
   link = Emitter<Int> {
     looks: [0],
-    life: exactly(longest / generations),
+    life: exactly(longest_duration / generations),
     bursts: [Burst { count: 1 }],
     position: huge,
     shape: :line(huge),
@@ -129,7 +128,7 @@ test "the largest numbers stay finite as they pile up over the generations" {
   var chain = link
   for _ in 1..generations { chain = Emitter { ..link, on_death: [chain] } }
   effect = Effect.new([chain])
-  births = effect.births(1, 0s, longest)
+  births = effect.births(1, 0s, longest_duration)
   expect births.size == generations and births.all(is_finite)
 
   at_the_end = effect.particles_at(1, generations * link.life.high - 1us)
@@ -139,7 +138,7 @@ test "the largest numbers stay finite as they pile up over the generations" {
 test "the fastest path's velocity can all be inherited" {
   dash = Emitter<Int> {
     looks: [0],
-    life: exactly(longest),
+    life: exactly(longest_duration),
     bursts: [Burst { count: 1, repeat_every: 1us, until: 2us }],
     path: [
       PathKey { time: 0s, offset: vec2(-1e100, 0.0) },
@@ -150,6 +149,27 @@ test "the fastest path's velocity can all be inherited" {
 
   effect = Effect.new([dash])
   expect effect.births(1, 0s, 1us)[0].velocity.x.is_near(2e106, 1e97)
-  particles = effect.particles_at(1, each(1us, 1s, longest - 1us))
+  particles = effect.particles_at(1, each(1us, 1s, longest_duration - 1us))
   expect particles.size == 2 and particles.all(is_finite)
+}
+
+test "the largest numbers stay finite for the longest time" {
+  huge = vec2(1e100, -1e100)
+  emitter = Emitter<Int> {
+    looks: [0],
+    life: exactly(longest_duration),
+    bursts: [Burst { count: 20 }],
+    position: huge,
+    shape: each(:point, :line(huge), :disc(1e100), :disc(1e-320)),
+    aim: :outward,
+    direction: between(-1e100, 1e100),
+    speed: between(-1e100, 1e100),
+    gravity: huge,
+    drag: exactly(each(0.0, 5e-324, 1e100)),
+  }
+
+  effect = Effect.new([emitter])
+  particles = effect.particles_at(1, each(0s, 1us, longest_duration - 1us))
+  expect particles.size == 20
+  expect particles.all(is_finite)
 }

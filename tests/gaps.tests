@@ -1,8 +1,7 @@
 // A child emitter that's waiting for its next birth must cost nothing. Each of these first effects
 // has billions of those, so a search that looked at them all would run out of time.
 import bursts { Burst, Effect, Emitter, Rate, between, exactly }
-
-const year = 365 * 24h
+import ./helpers { Few, dense_tail, year }
 
 fn once() -> Emitter<Text> {
   Emitter { looks: ["spark"], life: exactly(1s), bursts: [Burst { count: 1 }] }
@@ -65,19 +64,16 @@ test "the lives of the parents may differ" {
   expect 3800 < effect.particles_at(1, 2 * year).size < 4200
 }
 
-fn tail(until: Duration? = none) -> Emitter<Text> {
-  Emitter { ..once(), life: exactly(500ms), bursts: [], rates: [Rate { count: 100, until }] }
-}
-
 test "trails that are over cost nothing, though they have no end of their own" {
-  rockets = Emitter { ..once(), bursts: [], rates: [Rate { count: 10 }], trails: [tail()] }
+  rockets = Emitter { ..once(), bursts: [], rates: [Rate { count: 10 }], trails: [dense_tail()] }
   effect = Effect.new([rockets])
   expect effect.particles_at(1, each(1000h, 30_000 * year)).size == 510
 }
 
 test "the spent part of a long trail costs nothing" {
   (life, time) = each((1000h, 999h), (30_000 * year, 29_000 * year))
-  effect = Effect.new([Emitter { ..once(), life: between(life, life + 1h), trails: [tail()] }])
+  effect =
+    Effect.new([Emitter { ..once(), life: between(life, life + 1h), trails: [dense_tail()] }])
   expect effect.particles_at(1, time).size == 51
   expect effect.births(1, time, time + 1s).size == 100
 }
@@ -101,7 +97,6 @@ test "a gap is skipped below a trail, and above one" {
   expect_alive(stream_of(above), 2 * year, 1000 + 2000 + 2000)
 }
 
-type Few = Int where 1 <= it <= 3
 type Short = Int where 0 <= it <= 5
 type Long = Int where 0 <= it <= 400
 type Plan { count: Few, start: Long, period: Long, second: Long, life: Short, extra_life: Short }

@@ -1,4 +1,5 @@
 import bursts { Burst, Effect, Emitter, Invalid, Rate, between, exactly }
+import ./helpers { year }
 
 fn stream() -> Emitter<Text> {
   Emitter { looks: ["spark"], life: between(1s, 2s), rates: [Rate { count: 100 }] }
@@ -91,6 +92,6 @@ test "adding an emitter or a rate leaves the other particles alone" {
 
 test "a moment thirty thousand years on is found at once" {
   emitter = Emitter { ..stream(), life: exactly(20ms) }
-  late = 30_000 * 365 * 24h
+  late = 30_000 * year
   expect birth_times(emitter, late) == [late - 10ms, late]
 }

@@ -1,9 +1,8 @@
 import bursts { Burst, Effect, Emitter, PathKey, Rate, between, exactly }
 import vectors { Vec2, vec2 }
+import ./helpers { is_near }
 
 fn key(time: Duration, x: F64, y: F64) -> PathKey { PathKey { time, offset: vec2(x, y) } }
-
-fn is_near(a: Vec2<F64>, b: Vec2<F64>) -> Bool { (a - b).length() < 1e-9 }
 
 // This waits, goes right, jumps, goes down and stops.
 fn pointer() -> Emitter<Text> {

@@ -1,5 +1,6 @@
 import bursts { Burst, Effect, Emitter, Particle, PathKey, Rate, between, exactly }
-import vectors { Vec2, vec2 }
+import vectors { vec2 }
+import ./helpers { is_near }
 
 fn tail() -> Emitter<Text> {
   Emitter { looks: ["tail"], life: exactly(2s), rates: [Rate { count: 4 }] }
@@ -16,8 +17,6 @@ fn rocket(take trail: Emitter<Text>) -> Emitter<Text> {
     trails: [trail],
   }
 }
-
-fn is_near(a: Vec2<F64>, b: Vec2<F64>) -> Bool { (a - b).length() < 1e-9 }
 
 fn born_at(particles: [Particle<Text>], time: Duration) -> Particle<Text> {
   [particle] = particles.filter(each => each.born == time) else panic("expected one particle")
