@@ -16,7 +16,7 @@ test "a thousand hours of rain are counted with their splashes" {
   expect effect.count_births(1, 0s, 1001h) == 1000 * 3600 * 5000 * (1 + 5)
 }
 
-type Short = Int where 0 <= it <= 3
+type Millis = Int where 0 <= it <= 3
 
 table Wait | length: Duration {
   instant  | 1us
@@ -26,19 +26,19 @@ table Wait | length: Duration {
 }
 
 // A child that waits, and then has `count` births in each of a few periods.
-type Plan {
+type LateChild {
   wait: Wait,
   count: Few,
   period: Wait,
   periods: Few,
   is_rate: Bool,
-  life: Short,
-  extra_life: Short,
+  life: Millis,
+  extra_life: Millis,
 }
 
-fn Plan.total(self) -> Int { @count * @periods }
+fn LateChild.total(self) -> Int { @count * @periods }
 
-fn Plan.emitter(self, take on_death: List<Emitter<Text>>) -> Emitter<Text> {
+fn LateChild.emitter(self, take on_death: List<Emitter<Text>>) -> Emitter<Text> {
   (count, start, period) = (@count, @wait.length, @period.length)
   until = start + @periods * period
   Emitter {
@@ -52,11 +52,11 @@ fn Plan.emitter(self, take on_death: List<Emitter<Text>>) -> Emitter<Text> {
 
 test "any family is counted over centuries, wherever they're cut" (
   seed: Int,
-  plans: (Plan, Plan, Plan),
+  children: (LateChild, LateChild, LateChild),
   is_rate: Bool,
   cut: (Wait, Few),
 ) {
-  (child, grandchild, sibling) = plans
+  (child, grandchild, sibling) = children
   drops = rain([child.emitter([grandchild.emitter([])]), sibling.emitter([])])
   until = 300 * year
   effect = Effect.new([

@@ -71,8 +71,9 @@ fn any_emitter(generations: Int) -> Emitter<Int> {
   }
 }
 
-test "any mix of extremes stays finite, through three generations" (seed: Int) {
-  effect = Effect.new([any_emitter(generations: 3)])
+// Checks three generations that each double, at their births and at three later ages.
+fn expect_finite(emitter: Emitter<Int>, seed: Int) {
+  effect = Effect.new([emitter])
   births = effect.births(seed, 0s, longest_duration)
   expect births.size == 2 + 4 + 8 and births.all(is_finite)
   for birth in births {
@@ -80,6 +81,10 @@ test "any mix of extremes stays finite, through three generations" (seed: Int) {
       expect effect.particles_at(seed, birth.born + age).all(is_finite)
     }
   }
+}
+
+test "any mix of extremes stays finite, through three generations" (seed: Int) {
+  expect_finite(any_emitter(generations: 3), seed)
 }
 
 // Each trail has a birth at its parent's birth, and another just before its death.
@@ -94,14 +99,7 @@ fn with_any_trails(generations: Int) -> Emitter<Int> {
 }
 
 test "any mix of extremes stays finite, through trails of trails" (seed: Int) {
-  effect = Effect.new([with_any_trails(generations: 3)])
-  births = effect.births(seed, 0s, longest_duration)
-  expect births.size == 2 + 4 + 8 and births.all(is_finite)
-  for birth in births {
-    for age in [1us, birth.life / 2, birth.life - 1us] {
-      expect effect.particles_at(seed, birth.born + age).all(is_finite)
-    }
-  }
+  expect_finite(with_any_trails(generations: 3), seed)
 }
 
 test "the largest numbers stay finite as they pile up over the generations" {

@@ -99,51 +99,32 @@ test "a gap is skipped below a trail, and above one" {
 
 type Short = Int where 0 <= it <= 5
 type Long = Int where 0 <= it <= 400
-type Plan { count: Few, start: Long, period: Long, second: Long, life: Short, extra_life: Short }
 
-fn Plan.emitter(self, is_rate: Bool, take on_death: List<Emitter<Text>>) -> Emitter<Text> {
+// An emitter that has gaps of at least 50 microseconds between most of its births.
+type Pulse {
+  count: Few,
+  start: Long,
+  period: Long,
+  second: Long,
+  life: Short,
+  extra_life: Short,
+  is_rate: Bool,
+}
+
+fn Pulse.emitter(self, take on_death: List<Emitter<Text>>) -> Emitter<Text> {
   (start, period) = (@start * 1us, (@period + 150) * 1us)
-  repeats = Burst { count: if is_rate { 0 } else { @count }, at: start, repeat_every: period }
+  repeats = Burst { count: if @is_rate { 0 } else { @count }, at: start, repeat_every: period }
   Emitter {
     looks: ["spark"],
     life: between(@life * 1us, (@life + @extra_life) * 1us),
-    rates: [Rate { count: if is_rate { @count } else { 0 }, per: period, from: start }],
+    rates: [Rate { count: if @is_rate { @count } else { 0 }, per: period, from: start }],
     bursts: [repeats, Burst { count: 1, at: @second * 1us }],
     on_death,
   }
 }
 
 // A span that starts at 0 has no gap before it, so it can say what a short one should have.
-test "skipping loses nothing at the edge of a gap" (seed: Int, plans: [(Plan, Bool); 3]) {
-  var emitters = List<Emitter<Text>>()
-  for (plan, is_rate) in plans { emitters = [plan.emitter(is_rate, emitters)] }
-  effect = Effect.new(emitters)
-
-  everything = effect.births(seed, 0s, 800us)
-  var joined = effect.births(seed, 0s, 0s)
-  for tick in 0..800 {
-    joined.append(effect.births(seed, tick * 1us, (tick + 1) * 1us))
-  }
-
-  expect joined == everything
-}
-
-test "skipping loses nothing at the edge of a gap in a trail" (
-  seed: Int,
-  plans: [(Plan, Bool); 3],
-  lives: (Long, Long),
-  is_in_middle: Bool,
-) {
-  life = between(lives.0 * 1us, (lives.0 + lives.1) * 1us)
-  var emitters = List<Emitter<Text>>()
-  for index, (plan, is_rate) in plans {
-    emitters = if index == 1 + Int(is_in_middle) {
-      [Emitter { ..plan.emitter(is_rate, []), life, trails: emitters }]
-    } else {
-      [plan.emitter(is_rate, emitters)]
-    }
-  }
-
+fn expect_nothing_skipped(emitters: List<Emitter<Text>>, seed: Int) {
   effect = Effect.new(emitters)
   everything = effect.births(seed, 0s, 800us)
   var joined = effect.births(seed, 0s, 0s)
@@ -152,4 +133,29 @@ test "skipping loses nothing at the edge of a gap in a trail" (
   }
 
   expect joined == everything and effect.count_births(seed, 0s, 800us) == everything.size
+}
+
+test "skipping loses nothing at the edge of a gap" (seed: Int, pulses: [Pulse; 3]) {
+  var emitters = List<Emitter<Text>>()
+  for pulse in pulses { emitters = [pulse.emitter(emitters)] }
+  expect_nothing_skipped(emitters, seed)
+}
+
+test "skipping loses nothing at the edge of a gap in a trail" (
+  seed: Int,
+  pulses: [Pulse; 3],
+  lives: (Long, Long),
+  is_in_middle: Bool,
+) {
+  life = between(lives.0 * 1us, (lives.0 + lives.1) * 1us)
+  var emitters = List<Emitter<Text>>()
+  for index, pulse in pulses {
+    emitters = if index == 1 + Int(is_in_middle) {
+      [Emitter { ..pulse.emitter([]), life, trails: emitters }]
+    } else {
+      [pulse.emitter(emitters)]
+    }
+  }
+
+  expect_nothing_skipped(emitters, seed)
 }

@@ -23,11 +23,14 @@ type Plan {
   streams: (Stream, Stream?),
 }
 
-type Plans = (Plan, Plan, Plan?)
+// This is drawn as a record and not as a list, so that there are always two plans or three.
+type Drawn { first: Plan, second: Plan, third: Plan? }
 
 fn listed<T: Owned + Copy>(first: List<T>, last: T?) -> List<T> {
   if last is some(item) { first + [item] } else { first }
 }
+
+fn Drawn.plans(self) -> List<Plan> { listed([@first, @second], @third) }
 
 fn Plan.all_streams(self) -> List<Stream> { listed([@streams.0], @streams.1) }
 
@@ -119,8 +122,8 @@ fn offspring(plans: [Plan], parent: Int?, born: Int, died: Int) -> List<(Int, In
   births.sorted()
 }
 
-test "the births are those that stepping through time gives" (seed: Int, drawn: Plans) {
-  plans = listed([drawn.0, drawn.1], drawn.2)
+test "the births are those that stepping through time gives" (seed: Int, drawn: Drawn) {
+  plans = drawn.plans()
   births = effect_of(plans).births(seed, 0s, horizon * 1us)
   expect Set.of(births.map(birth => birth.id)).size == births.size
 
@@ -140,8 +143,8 @@ test "the births are those that stepping through time gives" (seed: Int, drawn: 
   expect by_parent.is_empty()
 }
 
-test "a trail particle starts exactly where its parent is seen then" (seed: Int, drawn: Plans) {
-  plans = listed([drawn.0, drawn.1], drawn.2)
+test "a trail particle starts exactly where its parent is seen then" (seed: Int, drawn: Drawn) {
+  plans = drawn.plans()
   effect = effect_of(plans)
   for tick in 0..horizon {
     now = tick * 1us
@@ -153,8 +156,8 @@ test "a trail particle starts exactly where its parent is seen then" (seed: Int,
   }
 }
 
-test "births in adjoining spans add up" (seed: Int, drawn: Plans, cuts: [Time; 3]) {
-  effect = effect_of(listed([drawn.0, drawn.1], drawn.2))
+test "births in adjoining spans add up" (seed: Int, drawn: Drawn, cuts: [Time; 3]) {
+  effect = effect_of(drawn.plans())
   [from, middle, to] = cuts.sorted().map(time => time * 1us) else panic("expected three cuts")
 
   whole = effect.births(seed, from, to)
@@ -169,8 +172,8 @@ fn identities(particles: [Particle<Int>]) -> List<(u64, Int, Duration, Duration)
     .sorted()
 }
 
-test "the living are those that were born and haven't died" (seed: Int, drawn: Plans, time: Time) {
-  effect = effect_of(listed([drawn.0, drawn.1], drawn.2))
+test "the living are those that were born and haven't died" (seed: Int, drawn: Drawn, time: Time) {
+  effect = effect_of(drawn.plans())
   now = time * 1us
   births = effect.births(seed, 0s, horizon * 1us)
   living = births.filter(birth => birth.born <= now < birth.born + birth.life)
@@ -181,8 +184,8 @@ fn without_shares(plans: [Plan]) -> List<Plan> {
   plans.map(plan => Plan { ..plan, wanted_share: 0 })
 }
 
-test "with no shares, a budget keeps the start of the list" (seed: Int, drawn: Plans, time: Time) {
-  plans = without_shares(listed([drawn.0, drawn.1], drawn.2))
+test "with no shares, a budget keeps the start of the list" (seed: Int, drawn: Drawn, time: Time) {
+  plans = without_shares(drawn.plans())
   effect = effect_of(plans)
   everything = effect.particles_at(seed, time * 1us)
   expect everything.map(particle => (-plans[particle.look].priority, particle.id)).is_sorted()
@@ -218,8 +221,8 @@ fn roundings(plans: [Plan], budget: Int) -> List<List<Int>> {
   ways
 }
 
-test "shares are set aside, and a larger budget only adds" (seed: Int, drawn: Plans, time: Time) {
-  plans = listed([drawn.0, drawn.1], drawn.2)
+test "shares are set aside, and a larger budget only adds" (seed: Int, drawn: Drawn, time: Time) {
+  plans = drawn.plans()
   effect = effect_of(plans)
   everything = effect.particles_at(seed, time * 1us)
   expect everything == effect_of(without_shares(plans)).particles_at(seed, time * 1us)

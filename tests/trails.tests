@@ -65,17 +65,21 @@ test "a trail inherits and aims by its parent's current velocity" {
   expect is_near(born_at(effect.particles_at(1, 1500ms), 500ms).position, later)
 }
 
-fn late_rocket(take on_death: List<Emitter<Text>>) -> Emitter<Text> {
+fn drifting_tail() -> Emitter<Text> {
   path = [
     PathKey { time: 0s, offset: vec2(0.0, 0.0) },
     PathKey { time: 1s, offset: vec2(0.0, 8.0) },
   ]
-  drifting = Emitter { ..tail(), path, inherit_velocity: 1.0, on_death }
-  Emitter { ..rocket(drifting), bursts: [Burst { count: 1, at: 3s }] }
+
+  Emitter { ..tail(), path, inherit_velocity: 1.0 }
+}
+
+fn late_rocket(take trail: Emitter<Text>) -> Emitter<Text> {
+  Emitter { ..rocket(trail), bursts: [Burst { count: 1, at: 3s }] }
 }
 
 test "a trail's path counts from its parent's birth, and adds to its flight" {
-  effect = Effect.new([late_rocket([])])
+  effect = Effect.new([late_rocket(drifting_tail())])
   birth = born_at(effect.births(1, 0s, 10s), 3500ms)
   expect birth.position == vec2(32.0, 16.0) and birth.velocity == vec2(64.0, 56.0)
 }
@@ -84,7 +88,8 @@ test "trails and death children nest, and a life of 0 leaves no trail" {
   (life, total) = each((1s, 22), (0s, 10))
   pop = Emitter<Text> { looks: ["pop"], life: exactly(1s), bursts: [Burst { count: 2 }] }
   stars = Emitter { ..rocket(tail()), life: exactly(500ms), bursts: [Burst { count: 3 }] }
-  effect = Effect.new([Emitter { ..late_rocket([pop]), life: exactly(life), on_death: [stars] }])
+  popping = Emitter { ..drifting_tail(), on_death: [pop] }
+  effect = Effect.new([Emitter { ..late_rocket(popping), life: exactly(life), on_death: [stars] }])
   expect effect.births(1, 0s, 1h).size == total and effect.count_births(1, 0s, 1h) == total
 }
 
@@ -151,7 +156,7 @@ test "a trail starts exactly where its parent is, when that came from a path and
   seed: Int,
 ) {
   wanderer = Emitter {
-    ..late_rocket([]).trails[0],
+    ..drifting_tail(),
     life: between(0s, 1s),
     rates: [Rate { count: 4, until: 1s }],
     shape: :disc(3.0),
