@@ -127,8 +127,10 @@ spec fn Effect.histories(self, seed: Int, layers: [Size]) -> [Birth] {
   layers.flat_map(layer => if layer < @layers.size { @history(seed, layer) } else { [] })
 }
 
+spec fn is_alive(birth: Birth, now: Int) -> Bool { birth.time <= now < birth.time + birth.life }
+
 spec fn alive_at(births: [Birth], now: Int) -> [Birth] {
-  births.filter(birth => birth.time <= now < birth.time + birth.life)
+  births.filter(birth => is_alive(birth, now))
 }
 
 spec fn by_id(birth: Birth) -> Int { birth.id }

@@ -90,11 +90,14 @@ fn add_layers<Look: Owned>(
   }
 }
 
+// A tier lists some layers' indexes, in order.
+spec fn is_tier_of<Look: Owned>(tier: [Size], layers: [Layer<Look>]) -> Bool {
+  tier.strictly_sorted((a, b) => a < b) and every index in tier { index < layers.size }
+}
+
 // Each layer is in one tier, once, with those of its own priority and ahead of any that are lower.
 spec fn are_tiers_of<Look: Owned>(tiers: [List<Size>], layers: [Layer<Look>]) -> Bool {
-  (every tier in tiers {
-    tier.strictly_sorted((a, b) => a < b) and every index in tier { index < layers.size }
-  })
+  (every tier in tiers { is_tier_of(tier, layers) })
     and (every index in 0..layers.size {
       any tier in tiers { tier.has(index) }
     })

@@ -50,7 +50,7 @@ fn Effect.find_reserved_in(
   rota: Rota,
   budget: Size,
 ) -> List<Birth> {
-  proved require identical(@rota, some(rota)), @is_tier(tier)
+  proved require identical(@rota, some(rota)), is_tier_of(tier, @layers)
   claim identical(result, @allotment(budget).reserved(@living_in(seed, tier, now)))
 
   var births = List<Birth>()

@@ -88,17 +88,6 @@ pub fn Serials.birth_time(self, serial: Serial) -> Length {
   })
 }
 
-pub proof fn adjoining_spans_add_up(schedule: Schedule, from: Micros, middle: Micros, to: Micros) {
-  require from <= middle <= to
-
-  spec early = schedule.born_in(from, middle)
-  spec late = schedule.born_in(middle, to)
-  spec whole = schedule.born_in(from, to)
-
-  claim early.first == whole.first and early.end == late.first and late.end == whole.end
-  claim early.first <= early.end <= late.end
-}
-
 // Rounding never builds up, so a rate is as exact in its millionth period as in its first.
 pub proof fn each_period_has_its_count(schedule: Schedule, from: Micros) {
   require schedule.start <= from, from + schedule.period <= schedule.end

@@ -30,16 +30,19 @@ proof fn sorted_spans_join(births: [Birth], from: Int, middle: Int, to: Int) {
   }
 }
 
+// A life is given as a Duration, and this is the most microseconds that one of those can hold.
+const longest_life = 1 << 60
+
 // Says that a particle is alive, and that a Duration can hold its life.
 spec fn can_be_shown(birth: Birth, now: Int) -> Bool {
-  birth.time <= now < birth.time + birth.life and birth.life <= 1 << 60
+  is_alive(birth, now) and birth.life <= longest_life
 }
 
 proof fn Effect.living_can_be_shown(self, seed: Int, now: Int) {
   claim every birth in @living(seed, @tiers, now) { can_be_shown(birth, now) }
 
   prove every layer in 0..@layers.size {
-    every birth in @history(seed, layer) { birth.life <= 1 << 60 }
+    every birth in @history(seed, layer) { birth.life <= longest_life }
   } by {
     @history_is_allowed(seed, layer)
   }
@@ -47,7 +50,7 @@ proof fn Effect.living_can_be_shown(self, seed: Int, now: Int) {
   prove every tier in @tiers {
     every birth in @living_in(seed, tier, now) { can_be_shown(birth, now) }
   } by {
-    prove every other in @histories(seed, tier) { other.life <= 1 << 60 }
+    prove every other in @histories(seed, tier) { other.life <= longest_life }
     ordering.ordering_sorts(alive_at(@histories(seed, tier), now), by_id)
   }
 }
@@ -67,7 +70,7 @@ proof fn Effect.birth_is_in_a_history(self, seed: Int, layers: Int, birth: Birth
 
 proof fn Effect.birth_is_in_its_tier(self, seed: Int, tier: [Size], now: Int, birth: Birth) {
   require birth.layer < @layers.size, @history(seed, birth.layer).count_of(birth) > 0
-  require tier.has(birth.layer), birth.time <= now < birth.time + birth.life
+  require tier.has(birth.layer), is_alive(birth, now)
   claim @living_in(seed, tier, now).count_of(birth) > 0
 
   if tier.find(birth.layer) is some(at) {
@@ -81,7 +84,7 @@ proof fn Effect.birth_is_in_its_tier(self, seed: Int, tier: [Size], now: Int, bi
 }
 
 proof fn Effect.birth_is_among_living(self, seed: Int, now: Int, birth: Birth) {
-  require @all_births(seed).count_of(birth) > 0, birth.time <= now < birth.time + birth.life
+  require @all_births(seed).count_of(birth) > 0, is_alive(birth, now)
   claim @living(seed, @tiers, now).count_of(birth) > 0
 
   @birth_is_in_a_history(seed, @layers.size, birth)
@@ -94,16 +97,14 @@ proof fn Effect.birth_is_among_living(self, seed: Int, now: Int, birth: Birth) {
 proof fn Effect.listed_are_among_living(self, seed: Int, from: Int, to: Int, now: Int) {
   claim every birth in @listed(seed, from, to) { from <= birth.time < to }
   claim every birth in @listed(seed, from, to) {
-    if birth.time <= now < birth.time + birth.life {
+    if is_alive(birth, now) {
       any other in @living(seed, @tiers, now) { identical(other, birth) }
     }
   }
 
   ordering.ordering_sorts(born_during(@all_births(seed), from, to), time_then_id)
   prove every birth in @listed(seed, from, to) {
-    if birth.time <= now < birth.time + birth.life {
-      @living(seed, @tiers, now).count_of(birth) > 0
-    }
+    if is_alive(birth, now) { @living(seed, @tiers, now).count_of(birth) > 0 }
   } by {
     @birth_is_among_living(seed, now, birth)
   }

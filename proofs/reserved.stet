@@ -1,10 +1,6 @@
 // Why searching each layer for its lowest ids finds just the reserved particles.
 part of bursts
 
-spec fn Effect.is_tier(self, tier: [Size]) -> Bool {
-  tier.strictly_sorted((a, b) => a < b) and every layer in tier { layer < @layers.size }
-}
-
 // The lowest ids of each layer that there are places for, a layer at a time.
 spec fn Effect.reserved_by_layer(self, seed: Int, tier: [Size], now: Int, budget: Size) -> [Birth] {
   tier.flat_map(layer => @reserved_for(seed, layer, now, budget))
@@ -87,7 +83,7 @@ proof fn last_is_in_both(a: [Birth], b: [Birth]) {
 }
 
 proof fn Effect.histories_of_tier(self, seed: Int, tier: [Size], now: Int) {
-  require @is_tier(tier)
+  require is_tier_of(tier, @layers)
 
   spec living = alive_at(@histories(seed, tier), now)
   claim is_by_layer(living) and every birth in living { tier.has(birth.layer) }
@@ -101,7 +97,7 @@ proof fn Effect.histories_of_tier(self, seed: Int, tier: [Size], now: Int) {
 }
 
 proof fn Effect.layer_of_histories(self, seed: Int, tier: [Size], now: Int, layer: Int) {
-  require @is_tier(tier)
+  require is_tier_of(tier, @layers)
 
   spec living = alive_at(@histories(seed, tier), now)
   claim identical(
@@ -121,7 +117,7 @@ proof fn Effect.layer_of_histories(self, seed: Int, tier: [Size], now: Int, laye
 }
 
 proof fn Effect.layer_of_tier(self, seed: Int, tier: [Size], now: Int, layer: Int) {
-  require @is_tier(tier)
+  require is_tier_of(tier, @layers)
   claim identical(
     of_layer(@living_in(seed, tier, now), layer),
     if any index in tier { index == layer } { @living_in(seed, [layer], now) } else { [] },
@@ -149,7 +145,7 @@ proof fn Effect.reserved_for_is_in_order(self, seed: Int, layer: Size, now: Int,
 }
 
 proof fn Effect.reserved_come_by_layer(self, seed: Int, tier: [Size], now: Int, budget: Size) {
-  require @is_tier(tier)
+  require is_tier_of(tier, @layers)
 
   spec by_layer = @reserved_by_layer(seed, tier, now, budget)
   claim is_by_layer(by_layer) and every birth in by_layer { tier.has(birth.layer) }
@@ -169,7 +165,7 @@ proof fn Effect.layer_of_reserved(
   budget: Size,
   layer: Int,
 ) {
-  require @is_tier(tier)
+  require is_tier_of(tier, @layers)
 
   spec by_layer = @reserved_by_layer(seed, tier, now, budget)
   claim identical(
@@ -187,7 +183,7 @@ proof fn Effect.layer_of_reserved(
 }
 
 proof fn Effect.sorting_merges_reserved(self, seed: Int, tier: [Size], now: Int, budget: Size) {
-  require @is_tier(tier)
+  require is_tier_of(tier, @layers)
 
   spec by_layer = @reserved_by_layer(seed, tier, now, budget)
   spec living = @living_in(seed, tier, now)

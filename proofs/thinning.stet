@@ -11,7 +11,7 @@ proof fn lowest_living_of_one_more(births: [Birth], next: Birth, now: Int, budge
   spec before = lowest_living(births, now, budget)
   claim identical(
     lowest_living(births + [next], now, budget),
-    if next.time <= now < next.time + next.life {
+    if is_alive(next, now) {
       ordering.inserted(before, entry_of(next), by_rank).first_items(budget)
     } else {
       before
@@ -44,7 +44,7 @@ proof fn Effect.living_are_in_span(self, seed: Int, layer: Size, now: Int, span:
 
 proof fn span_with_the_living(births: [Birth], now: Int, span: Span) {
   require every birth in births {
-    if birth.time <= now < birth.time + birth.life { span.from <= birth.time < span.to }
+    if is_alive(birth, now) { span.from <= birth.time < span.to }
   }
 
   claim identical(alive_at(born_during(births, span.from, span.to), now), alive_at(births, now))
