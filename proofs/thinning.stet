@@ -1,4 +1,4 @@
-// Why thinning gives the start of the list of all the living.
+// Why a search that keeps only a shortlist finds the living particles that have the lowest ids.
 part of bursts
 
 spec fn entry_of(birth: Birth) -> Entry<Birth> { Entry { rank: birth.id - (1 << 63), item: birth } }
