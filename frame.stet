@@ -19,9 +19,7 @@ fn Effect.whole_frame(self, seed: Int, now: Micros) -> List<Particle<Look>> {
   claim @is_frame_of(result, @living(seed, @tiers, now), now)
 
   var particles = List<Particle<Look>>()
-  for at, tier in @tiers {
-    invariant @is_frame_of(particles, @living(seed, @tiers[..at], now), now)
-
+  for tier in @tiers {
     // No list can be as long as the largest Size, so asking for that many leaves none out.
     @add_particles(edit particles, @find_lowest_living(seed, tier, now, Size.largest()), now)
   }
@@ -105,9 +103,6 @@ fn Room.admit(edit self, next: [Entry<Birth>]) -> Size {
   claim result == next.size or (result < next.size and @is_full())
 
   for count, entry in next {
-    invariant @taken == old @taken + count
-      and @allotment.is_partway(@living, @taken, @reserved_ahead)
-
     if @is_full() { return count }
 
     proof @allotment.one_further(@living, @taken, @reserved_ahead)

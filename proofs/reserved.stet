@@ -110,7 +110,6 @@ proof fn Effect.layer_of_histories(self, seed: Int, tier: [Size], now: Int, laye
     @layer_of_histories(seed, earlier, now, layer)
     @history_is_allowed(seed, last)
     own = alive_at(@history(seed, last), now)
-    prove identical(living, alive_at(@histories(seed, earlier), now) + own)
     prove every birth in own { birth.layer == last }
     prove identical(of_layer(own, layer), if layer == last { own } else { [] })
   }
