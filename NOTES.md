@@ -24,7 +24,7 @@ Time
 - A particle with a life of 0 is never seen and leaves no trail, but it counts as a birth and fires its death children.
 
 Motion
-- Particles move in a plane. Each starts where its emitter is at its birth, and doesn't follow it afterward.
+- A particle starts where its emitter is at its birth, and doesn't follow it afterward.
 - A child's times count from its parent's death, or for a trail from its parent's birth, and its position counts from its parent's. It has its own gravity, drag and priority, and its directions turn with the parent only under `aim: :forward`.
 - At a path's key, the velocity is that of the stretch that begins there. A jump adds no velocity, and the last of its keys holds at that instant.
 - A top emitter can inherit velocity too, from its path. `aim: :forward` follows the emitter's velocity however small that is, and however little of it is inherited.
@@ -32,11 +32,11 @@ Motion
 - Sizes and opacities are whatever their curves say, and aren't clamped.
 
 Ids
-- Ids and random choices depend on the seed, and on the places of the emitter and its rate or burst in their lists. Adding to the end of one of those lists leaves the other particles as they were, and reordering one reshuffles them. A trail and a death child don't share ids.
+- Like an emitter, a rate or a burst is reshuffled when its place in its list changes. Adding to the end of any of those lists leaves the other particles as they were. A trail and a death child don't share ids.
 - Adding to `looks` changes which look each particle gets, and nothing else. Changing a path changes no id or random choice, and lengthening a parent's life only adds to its trail.
 
 Budgets
-- A budget only chooses what's shown, so a thinned parent still has its trails and death children. Under a tight one, a particle can come and go during its life, as others are born and die.
+- A budget only chooses what's shown, so a thinned parent still has its trails and death children.
 - Whether a share is rounded up or down depends on the budget and on all of the effect's shares, and never on the seed or the time. So a small share of a small budget may be no particles.
 
 Refusals

@@ -1,7 +1,10 @@
 # bursts
-Sparks, smoke and confetti that you can scrub. Describe some emitters, and ask for the particles at any moment, in any order. Nothing is stepped through time, so jumping to the thousandth hour costs only what's going on then (see Speed).
+This package computes sparks, smoke and confetti for programs in which someone can drag a playhead, such as video editors and interface animations. You describe some emitters, and ask for the particles at any moment, in any order. Nothing is stepped through time, so a moment always looks the same, and jumping to the thousandth hour costs only what's going on then. The particles move in a plane, and drawing them is up to you.
 
-Add it to a Stet program with `stet add PATH/TO/THIS/FOLDER local/bursts`.
+## Getting a frame
+In your Stet program's folder, add the package with `stet add PATH/TO/THIS/FOLDER local/bursts`. If you have no program yet, `stet new DIR tool empty` makes one. Make an `Effect` from your emitters once, and call `particles_at` for each frame.
+
+In this program, a rocket goes up every three seconds and bursts into sparks. Save it as src/main.stet, and `stet run src/main.stet` prints three of the sparks that are alive an hour in.
 
 ```stet
 import vectors { vec2 }
@@ -40,6 +43,40 @@ fn main() {
 0436050e9680eabc: gold at 30, -275
 05e16bf32b1f7ff4: gold at 35, -273
 ```
+
+A particle has an `id`, its `parent`'s id, a `look`, `born`, `age`, `life`, `progress`, `position`, `velocity`, `rotation`, `size` and `opacity`. `particle.random(channel)` gives it steady random numbers for choices of your own.
+
+| Call | What it does |
+|-|-|
+| `Effect.new(emitters)` | It checks the description. A mistake fails with the name of its field, as in `emitters[0].on_death[1].drag is negative`. |
+| `particles_at(seed, time, budget)` | It returns the living particles, by priority and then by id. The budget is optional, and limits how many there are. |
+| `births(seed, from, to)` | It returns the particles born from `from` until just before `to`, in order of birth. Use it to cue sounds, say. |
+| `count_births(seed, from, to)` | It counts those without making them, and fails if the count doesn't fit in an Int. |
+
+demo/ draws rockets with tails, a sparkler on a path, confetti, and smoke that has a fifth of the budget. This writes its picture at 2.6 seconds, with at most 2,000 particles:
+
+    stet build demo/main.stet -o tmp/demo
+    tmp/demo 2.6 2000 > tmp/frame.svg
+
+## Describing an emitter
+Only `looks` and `life` are required, but nothing is born without a rate or a burst. A range, written `between(low, high)` or `exactly(value)`, gives each particle its own value. emitter.stet has the details and the defaults.
+
+| Field | What it says |
+|-|-|
+| `looks` | These are appearance data, of any type of yours. Each particle gets one at random. |
+| `life` | This is a range of Durations. |
+| `rates` | These are steady streams, such as `Rate { count: 30, per: 1s, from: 2s, until: 5s }`. |
+| `bursts` | These are sudden ones, such as `Burst { count: 50, at: 1s, repeat_every: 2s, until: 9s }`. |
+| `position`, `shape` | Particles start on a `:point`, `:line(end)`, `:rectangle(size)`, `:ring(radius)` or `:disc(radius)` at that position. |
+| `path` | These are keys in order of time, each with an offset that's added to `position`. The emitter moves straight from one to the next, and rests before the first and after the last. Two keys with the same time make a jump. The times count as the rates' do. |
+| `direction`, `speed`, `aim` | The first two are ranges for the launch. Degrees go from the x axis toward the y axis. With `aim: :outward` they start from straight out, and with `aim: :forward` from along the emitter's velocity, so that 180 is exhaust. The default is every direction under any aim, so to fly straight out, add `direction: exactly(0.0)`. |
+| `gravity`, `drag` | Gravity is a vector, and drag is a range. The acceleration is `gravity - drag * velocity`. |
+| `rotation`, `spin` | These are ranges, in degrees and degrees per second. |
+| `size`, `opacity`, `scale` | The first two are curves over a particle's life, such as `Curve { keys: [(0.0, 0.0), (0.2, 1.0), (1.0, 0.0)] }`. The scale is a range that multiplies the size. |
+| `priority`, `budget_share` | These say which particles a tight budget keeps (see Budgets). |
+| `on_death` | These child emitters fire when and where each particle dies. Give a child's rate or repeated burst an `until`, unless every one that ever fired should go on forever. |
+| `trails` | These child emitters ride on each particle from its birth until its death, so they need no `until`. Their own particles may outlive it. Both kinds of child can have children of both kinds. |
+| `inherit_velocity` | A particle starts with this share of the emitter's velocity. That velocity is its path's plus its parent's, which is the current one for a trail and the last one for a death child. |
 
 A trail rides on each of an emitter's particles, and a path moves the emitter itself. Here's a rocket with a tail, and a sparkler that crosses the screen:
 
@@ -93,7 +130,18 @@ fn main() {
 ff4e248668ec1ee2: spark at 200, 50
 ```
 
-A short budget goes to the higher priorities, and can leave nothing for the rest. Here a share keeps a fifth of it for the smoke:
+## Seeds and ids
+A particle has the same id for all of its life, and its random choices all come from that id. An id is a 64-bit hash, so among a million particles there's about one chance in 37 million that any two share one.
+
+- **Give each Effect its own seed.** Two Effects with the same seed share ids, however different their emitters are, so you'd mix up their particles if you stored both by id.
+- **An emitter is reshuffled when its place in its list changes,** as when an earlier one is removed. Its particles then get new ids and new random choices. To avoid that, leave the earlier emitter in the list, and empty its `rates` and `bursts`.
+
+## Budgets
+A budget is the most particles that a frame may have. For no limit, leave it out. One that's negative or above 2^56, such as `Int.max_value()`, panics.
+
+A tight budget keeps the higher priorities first, and thins emitters of equal priority evenly. **Under a tight budget, a particle can vanish and come back,** as others are born and die.
+
+The higher priorities can leave nothing for the rest, so an emitter can ask for a `budget_share`. That's a whole percentage from 0 to 100, and the default is 0. Here a share keeps a fifth of the budget for the smoke:
 
 ```stet
 import local/bursts { Burst, Effect, Emitter, exactly }
@@ -124,54 +172,14 @@ fn main() {
 
 That part of the budget is set aside for the emitter's living particles, lowest ids first. The rest, with whatever an emitter has too few particles to use, goes to the remaining particles by priority and then by id, so an emitter can get more than its share. A share that isn't a whole number of particles is rounded up or down, in such a way that a larger budget never loses a particle.
 
-demo/ draws rockets with tails, a sparkler on a path, confetti, and smoke that has a fifth of the budget. This writes its picture at 2.6 seconds, with at most 2,000 particles:
-
-    stet build demo/main.stet -o tmp/demo
-    tmp/demo 2.6 2000 > tmp/frame.svg
-
-## Calls
-| Call | What it does |
-|-|-|
-| `Effect.new(emitters)` | Checks the description. A mistake fails with its place, as in `emitters[0].on_death[1].drag is negative`. |
-| `particles_at(seed, time, budget)` | Returns the living particles, by priority and then by id. The budget is optional. It keeps each emitter's share, and fills up from the start of that list. |
-| `births(seed, from, to)` | Returns the particles born from `from` until just before `to`, in order of birth. Use it to cue sounds, say. |
-| `count_births(seed, from, to)` | Counts them without making them. It fails if the count doesn't fit in an Int. |
-
-A particle has an `id`, its `parent`'s id, a `look`, `born`, `age`, `life`, `progress`, `position`, `velocity`, `rotation`, `size` and `opacity`. `particle.random(channel)` gives it steady random numbers for choices of your own. An id is a 64-bit hash, so among a million particles there's about one chance in 37 million that any two share one.
-
-## Describing an emitter
-Only `looks` and `life` are required, but nothing is born without a rate or a burst. A range, written `between(low, high)` or `exactly(value)`, gives each particle its own value. emitter.stet has the details and the defaults.
-
-| Field | What it says |
-|-|-|
-| `looks` | Appearance data of any type of yours. Each particle gets one at random. |
-| `life` | A range of Durations. |
-| `rates` | Steady streams, such as `Rate { count: 30, per: 1s, from: 2s, until: 5s }`. |
-| `bursts` | Sudden ones, such as `Burst { count: 50, at: 1s, repeat_every: 2s, until: 9s }`. |
-| `position`, `shape` | Where particles start: on a `:point`, `:line(end)`, `:rectangle(size)`, `:ring(radius)` or `:disc(radius)`. |
-| `path` | Keys in order of time, each with an offset that's added to `position`. The emitter moves straight from one to the next, and rests before the first and after the last. Two keys with the same time make a jump. The times count as the rates' do. |
-| `direction`, `speed`, `aim` | Ranges for the launch. Degrees go from the x axis toward the y axis. With `aim: :outward` they start from straight out, and with `aim: :forward` from along the emitter's velocity, so that 180 is exhaust. The default is every direction, so to fly straight out, add `direction: exactly(0.0)`. |
-| `gravity`, `drag` | A vector and a range. The acceleration is `gravity - drag * velocity`. |
-| `rotation`, `spin` | Ranges, in degrees and degrees per second. |
-| `size`, `opacity`, `scale` | Two curves over a particle's life, such as `Curve { keys: [(0.0, 0.0), (0.2, 1.0), (1.0, 0.0)] }`, and a range that multiplies the size. |
-| `priority` | Once the shares are set aside, a short budget keeps higher priorities first. Emitters of equal priority are thinned evenly. |
-| `budget_share` | A whole percentage of the budget, from 0 to 100, that's set aside whatever the priority. The default is 0. A trail's or a death child's is for all of its particles together, and none covers an emitter's children. An effect's shares, at all depths, can't add up to more than 100. |
-| `on_death` | Child emitters, which fire when and where each particle dies. |
-| `trails` | Child emitters, which ride on each particle from its birth until its death. Their own particles may outlive it. Both kinds of child can have children of both kinds. |
-| `inherit_velocity` | The share of the emitter's velocity that a particle starts with. That velocity is its path's plus its parent's, which is the current one for a trail and the last one for a death child. |
+A trail's or a death child's share is for all of its particles together, and no share includes an emitter's children. An effect's shares, at all depths, can't add up to more than 100.
 
 ## Speed
-A call looks at the particles that are young enough to be alive, and at the ancestors that could have led to them. It jumps over the parents whose child emitters are waiting between births, however long the wait. It can't tell when a parent died without looking at it, so a wide range of lives means more parents to look at.
+These times are for a native build, on one core. **A JavaScript build is much slower:** a frame of 10,000 particles took 40 ms as JavaScript, against 2.3 ms natively.
 
-A trail needs no end of its own. A frame pays nothing for the spent part of a long one, or for those that are over. The exception is a dead parent that was young enough to be alive, which each trail has to look at briefly. A place on a path is found by binary search, so a recording of 100,000 keys scrubs about as fast as a short path.
+bench/main.stet took 2 to 3 ms for a frame of 10,000, whether they came from one emitter, from trails or from a path of 100,000 keys. It took 5 ms for 10,000 whose children wait 100 hours, at the thousandth hour. A frame of a million took 0.4 s, and thinning a million to 5,000 took 17 ms. With a budget, memory depends on the budget and not on how many are alive.
 
-Give a death child's rate or repeated burst an `until`, unless every one that ever fired should go on forever. If its parent goes on forever too, then calls get slower as those pile up, even at a moment when none of them has a particle alive. With three such generations, the cost grows with the square of the time.
-
-All of a child's rates and bursts are looked at for each parent, so one `repeat_every` is much faster than a list of thousands. With a budget, memory depends on the budget and not on how many are alive. An emitter that has a share is searched once more for it, so a frame with a budget can take about twice as long as one that looks at the same emitters with no shares.
-
-`count_births` multiplies where many parents in a row each lead to equally many births, so a century takes about as long as a minute. It looks at parents one by one only where their lives could change the count, as when their children are being born at either end of the span. **If a parent's drawn life changes how long its trail is, every such parent in the span is looked at,** at about ten million a second. To count long spans of those, give the parents an exact life, or give the trail an `until` that the shortest life reaches.
-
-On one core, bench/main.stet took about 3 ms for a frame of 10,000 particles, 0.4 s for a million, and 17 ms to thin a million to 5,000. A frame of 10,000 whose children wait 100 hours took 5 ms, at the thousandth hour. A frame of 10,000 in trails took 2 ms, and so did one on a path of 100,000 keys.
+A call looks at the particles that are young enough to be alive, and at the ancestors that could have led to them. It jumps over the parents whose child emitters are waiting between births, however long the wait, and it pays nothing for the spent part of a trail. `count_births` multiplies where many parents in a row each lead to equally many births, so a century takes about as long as a minute. The exceptions are under Slow cases, at the end.
 
 ## What's proved
 history.stet defines every particle that an effect ever has. `particles_at`, `births` and `count_births` are proved to agree with it, for any effect, seed, time and budget, so skipping ahead never loses a particle. laws.stet has the promises that follow.
@@ -190,14 +198,23 @@ Where the proofs stop:
 - They start from the Effect. That `Effect.new` gives it the rates, bursts, death children, trails, shares and other settings that you described is only tested.
 - They cover which particles there are, and when. A particle's look, progress, position, velocity, rotation, size and opacity are proved not to depend on the budget or the span, but their values are only tested. That includes where a trail's or a death child's particles start, and how fast.
 - They take the ids and random choices as given. That particles get different ids, and that thinning is even, is only tested.
-- They don't rule out a panic, since most indexes and sums are checked at run time. A budget that's negative or above 2^56, such as `Int.max_value()`, does panic. For no limit, leave the budget out.
+- They don't rule out a panic, since most indexes and sums are checked at run time. A budget that's out of range does panic, as Budgets says.
 - They say nothing of time or memory.
 - They use Int as the type of a look. The package treats every type of look alike.
 
 ## What's only tested
-- **Descriptions.** Generated effects of up to three generations, in any mix of trails and death children, are compared with a model that steps through every microsecond, and their thinning with a plain model of shares. The refusal of bad descriptions has example tests.
+- **An effect follows its description.** Generated effects of up to three generations, in any mix of trails and death children, are compared with a model that steps through every microsecond, and their thinning with a plain model of shares. The refusal of bad descriptions has example tests.
 - **Motion** is compared with numerical integration. Shapes, aim, spin, curves and where children start have example tests. Generated paths are compared with a walk along their keys, and generated trails have to start exactly where their parents are seen.
-- **Random choices** are checked to be even, and unrelated in each pair. Ids and choices are pinned, so that a change can't alter an effect that you've already made without failing a test. Examples check that a new trail, another path or a longer life leaves the other particles' ids and choices alone.
+- **Random choices** are checked to be even, and unrelated in each pair. Ids and choices are pinned, so that a change can't alter an effect that you've already made without failing a test. Examples check that a new trail, another path, a longer life, a second look, a later start or an emptied emitter leaves the particles' ids and other choices alone.
 - **No number is infinite or NaN.** All of a particle's numbers are checked for generated mixes of extremes over three generations, and for the largest values over a hundred.
-- **A late moment costs nothing for the time that was skipped,** within the limits under Speed. The tests ask for moments up to 30,000 years on, with quiet gaps in each generation, and would run out of time otherwise. They count centuries of births in the same way.
-- **Size.** test/large.stet checks three effects of a million particles, one of them with trails and a path of a million keys, and a fourth that has a hundred shares.
+- **A late moment costs nothing for the time that was skipped,** within the limits under Slow cases. The tests ask for moments up to 30,000 years on, with quiet gaps in each generation, and would run out of time otherwise. They count centuries of births in the same way.
+- **Large effects** are checked by test/large.stet, which has four of about a million particles each. One has death children, one has long quiet gaps, one has trails and a path of a million keys, and one has a hundred shares.
+
+## Slow cases
+`Effect.new` accepts all of these, and their answers are right, but a budget doesn't limit the time that they take.
+
+- **A share adds a search.** Its emitter is searched once more for it, so a frame with a budget can take about twice as long. It can cost far more than double if the budget would otherwise run out before that emitter, which then wouldn't be searched at all. With 1,000 sparks and a budget of 300, giving a share to a million particles of smoke took a frame from 0.25 ms to 4.3 ms.
+- **A wide range of lives means more parents to look at.** A call can't tell when a parent died without looking at it. Each trail also looks briefly at a dead parent that was young enough to be alive.
+- **Death children that never end pile up.** If a death child has a rate or a repeated burst with no `until`, and its parent goes on forever too, then calls get slower with time, even at a moment when none of those children has a particle alive. With three such generations, the cost grows with the square of the time.
+- **A long list of bursts in a child is slow.** All of a child's rates and bursts are looked at for each parent, so one `repeat_every` is much faster than a list of thousands.
+- **A count looks at parents one by one where their lives could change it,** as when their children are being born at either end of the span. If a parent's drawn life changes how long its trail is, every such parent in the span is looked at, at about ten million a second. To count long spans of those, give the parents an exact life, or give the trail an `until` that the shortest life reaches.
